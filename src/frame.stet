@@ -1,0 +1,141 @@
+// One frame's tree of work, and how the frame's time is shared out among it.
+import ./event { Micros }
+
+// The position of the frame itself in its tree. Its own time is whatever no named work covers.
+pub const root: Size = 0
+
+// Every run, in one frame, of the work that has this name and this parent. A tree is a flat list of
+// these, in which a parent comes before its children, so no depth of nesting needs recursion.
+pub data Work {
+  name: Text,
+  parent: Size?,
+  children: Map<Text, Size> = Map(),
+  calls: Size = 1,
+  own: Micros = 0,
+}
+
+// Which frame this is, and where and when it began.
+pub data Heading { number: Size, area: Text, start: Micros, line_number: Size }
+
+// What makes a frame broken.
+pub type Flaw = never_ended(name: Text) | never_started(name: Text) | time_went_back
+
+// A whole frame, in which every start met its end. Only `OpenFrame.finish` makes one.
+pub type Frame {
+  pub readonly heading: Heading,
+  pub readonly duration: Micros,
+  pub readonly work: List<Work>,
+}
+  claim @work.size > 0
+
+  // No time is charged twice, and none goes missing.
+  claim @work.sum(each => each.own) == @duration
+
+// Returns the time that each piece of work took, including its children.
+pub fn Frame.totals(self) -> List<Micros> {
+  var totals = @work.map(each => each.own)
+  for at, each in reverse @work {
+    if each.parent is some(parent) { totals[parent] += totals[at] }
+  }
+
+  totals
+}
+
+// Returns the names that lead from the root to this piece of work. The root's path is empty.
+pub fn Frame.path(self, position: Size) -> List<Text> {
+  var names = List<Text>(), at = position
+  while @work[at].parent is some(parent) {
+    names.push(@work[at].name)
+    at = parent
+  }
+
+  names.reversed()
+}
+
+// Work that has started and not ended.
+pub data Running { name: Text, position: Size }
+
+// A frame whose lines are still arriving. After a flaw, it's of no more use.
+pub type OpenFrame {
+  pub readonly heading: Heading,
+  now: Micros,
+  work: List<Work>,
+  running: List<Running> = [],  // The innermost is last.
+}
+  claim @work.size > 0
+  claim @work.sum(each => each.own) == @now - @heading.start
+
+pub fn OpenFrame.new(take heading: Heading) -> OpenFrame {
+  claim result.running.is_empty() and result.now == heading.start
+
+  OpenFrame { now: heading.start, heading, work: [Work { name: "(frame)", parent: none }] }
+}
+
+fn OpenFrame.innermost(self) -> Size { @running.last()?.position else root }
+
+spec fn own_time(work: [Work], at: Int) -> Int { work.get(at)?.own else 0 }
+
+// Whether all the time from `before` until `time` went to the innermost running work, and none to
+// its parents or to anything else.
+spec fn charges_innermost(before: OpenFrame, time: Int, after: [Work]) -> Bool {
+  every at in 0..after.size {
+    after[at].own
+      == own_time(before.work, at) + if at == before.innermost() { time - before.now } else { 0 }
+  }
+}
+
+fn OpenFrame.advance(edit self, time: Micros) {
+  if time < @now { fail Flaw.time_went_back }
+  @work[@innermost()].own += time - @now
+  @now = time
+}
+
+pub fn OpenFrame.start(edit self, time: Micros, name: Str) {
+  claim succeeds == (time >= old @now)
+  claim if succeeds { @now == time and charges_innermost(old self, time, @work) }
+  claim if succeeds {
+    @running == old @running + [Running { name, position: @innermost() }]
+  }
+
+  @advance(time)
+  parent = @innermost()
+  position = @work[parent].children.get(name) else @work.size
+  if position == @work.size {
+    @work[parent].children[name] = position
+    @work.push(Work { name, parent })
+  } else {
+    @work[position].calls += 1
+  }
+
+  @running.push(Running { name, position })
+}
+
+pub fn OpenFrame.end(edit self, time: Micros, name: Str) {
+  // An end is accepted only if it matches the latest start that's still open.
+  claim succeeds == (time >= old @now and (old @running).last()?.name == name)
+  claim if succeeds { @now == time and charges_innermost(old self, time, @work) }
+  claim if succeeds { @running == (old @running)[..old @running.size - 1] }
+
+  @advance(time)
+  latest = @running.last() else fail Flaw.never_started(name)
+  if latest.name != name {
+    is_running = @running.any(each => each.name == name)
+    fail if is_running { Flaw.never_ended(latest.name) } else { Flaw.never_started(name) }
+  }
+
+  @running.pop()
+}
+
+pub fn OpenFrame.finish(take self, time: Micros) -> Frame {
+  // A frame is whole only if no start is left without its end.
+  claim succeeds == (time >= old @now and (old @running).is_empty())
+  claim if succeeds { charges_innermost(old self, time, result.work) }
+  claim if succeeds {
+    result.heading == old @heading and result.duration == time - result.heading.start
+  }
+
+  @advance(time)
+  if @running.last() is some(latest) { fail Flaw.never_ended(latest.name) }
+  OpenFrame { heading, work, .. } = take self
+  Frame { duration: time - heading.start, heading, work }
+}
