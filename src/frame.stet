@@ -18,7 +18,13 @@ pub data Work {
 pub data Heading { number: Size, area: Text, start: Micros, line_number: Size }
 
 // What makes a frame broken.
-pub type Flaw = never_ended(name: Text) | never_started(name: Text) | time_went_back
+pub type Flaw =
+  | never_ended(name: Text)
+  | never_started(name: Text)
+  | frame_never_ended
+  | frame_never_started
+  | time_went_back
+  | unreadable_line
 
 // A whole frame, in which every start met its end. Only `OpenFrame.finish` makes one.
 pub type Frame {
