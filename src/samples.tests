@@ -1,0 +1,19 @@
+// Frames for the other tests.
+import ./event { Micros }
+import ./frame { Frame, Heading, OpenFrame }
+
+// A path, such as "Update/AI", and how many milliseconds its last name takes.
+pub type Cost = (Str, Int)
+
+// Returns a frame that runs each path in turn, and spends no time anywhere else.
+pub fn frame_of(costs: [Cost], number: Size = 1, area: Str = "camp", start: Micros = 0) -> Frame {
+  var open = OpenFrame.new(Heading { number, area, start, line_number: 1 }), now = start
+  for (path, ms) in costs {
+    names = path.split('/').list()
+    for name in names { open.start(now, name) }
+    now += ms * 1000
+    for _, name in reverse names { open.end(now, name) }
+  }
+
+  open.finish(now) catch _ { panic("every start has its end") }
+}
