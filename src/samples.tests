@@ -1,6 +1,8 @@
 // Frames for the other tests.
+import ./baseline { Baseline, Threshold }
 import ./event { Micros }
 import ./frame { Frame, Heading, OpenFrame }
+import ./stutter { Stutter }
 
 // A path, such as "Update/AI", and how many milliseconds its last name takes.
 pub type Cost = (Str, Int)
@@ -16,4 +18,12 @@ pub fn frame_of(costs: [Cost], number: Size = 1, area: Str = "camp", start: Micr
   }
 
   open.finish(now) catch _ { panic("every start has its end") }
+}
+
+// Compares `slow` with an area whose ordinary frames have these costs.
+pub fn stutter_of(take slow: Frame, ordinary: [Cost]) -> Stutter {
+  var known = Baseline.new(slow.heading.area)
+  known.add(frame_of(ordinary, area: slow.heading.area))
+  usual = known.usual_for(slow, Threshold {})
+  Stutter.new(slow, usual)
 }

@@ -1,0 +1,47 @@
+// A slow frame, set beside the ordinary frames of its area, and the work that's to blame for it.
+import ./baseline { Usual }
+import ./frame { Frame, root }
+
+pub type Stutter { pub readonly frame: Frame, pub readonly usual: Usual, pub readonly blamed: Size }
+  claim @blamed < @frame.work.size and @usual.own.size == @frame.work.size
+
+  // No work's own time grew more than that of the work that's blamed.
+  claim every at, work in @frame.work {
+    work.own - @usual.own[at] <= @frame.work[@blamed].own - @usual.own[@blamed]
+  }
+
+// Blame goes by own time, since a parent's total grows whenever its child does. Of two that grew
+// equally, it goes to the one that took longer, and then to the one that ran first.
+pub fn Stutter.new(take slow: Frame, take usual: Usual) -> Stutter {
+  require usual.own.size == slow.work.size
+
+  // If anything took longer than usual, work that didn't is never blamed, however much it costs.
+  claim every at, work in result.frame.work {
+    if work.own > result.usual.own[at] { result.growth(result.blamed) > 0 }
+  }
+
+  var blamed = root
+  for at, work in slow.work {
+    invariant blamed < slow.work.size
+    invariant every earlier in 0..at {
+      slow.work[earlier].own - usual.own[earlier] <= slow.work[blamed].own - usual.own[blamed]
+    }
+
+    leader = slow.work[blamed]
+    if (work.own - usual.own[at], work.own) > (leader.own - usual.own[blamed], leader.own) {
+      blamed = at
+    }
+  }
+
+  Stutter { frame: slow, usual, blamed }
+}
+
+// How much more of its own time this piece of work took than usual. It's negative if it took less.
+pub fn Stutter.growth(self, at: Size) -> Int { @frame.work[at].own - @usual.own[at] }
+
+// How much longer than usual the whole frame took.
+pub fn Stutter.excess(self) -> Int { @frame.duration - @usual.duration }
+
+pub fn Stutter.blamed_path(self) -> List<Text> { @frame.path(@blamed) }
+
+pub fn Stutter.number(self) -> Size { @frame.heading.number }
