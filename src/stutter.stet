@@ -15,10 +15,7 @@ pub type Stutter { pub readonly frame: Frame, pub readonly usual: Usual, pub rea
 pub fn Stutter.new(take slow: Frame, take usual: Usual) -> Stutter {
   require usual.own.size == slow.work.size
 
-  // If anything took longer than usual, work that didn't is never blamed, however much it costs.
-  claim every at, work in result.frame.work {
-    if work.own > result.usual.own[at] { result.growth(result.blamed) > 0 }
-  }
+  claim identical(result.frame, old slow) and result.usual == old usual
 
   var blamed = root
   for at, work in slow.work {
@@ -38,6 +35,13 @@ pub fn Stutter.new(take slow: Frame, take usual: Usual) -> Stutter {
 
 // How much more of its own time this piece of work took than usual. It's negative if it took less.
 pub fn Stutter.growth(self, at: Size) -> Int { @frame.work[at].own - @usual.own[at] }
+
+// If anything took longer than usual, work that didn't is never blamed, however much it costs.
+pub proof fn steady_work_is_never_blamed(found: Stutter, at: Size) {
+  require at < found.frame.work.size and found.frame.work[at].own > found.usual.own[at]
+
+  claim found.growth(found.blamed) > 0
+}
 
 // How much longer than usual the whole frame took.
 pub fn Stutter.excess(self) -> Int { @frame.duration - @usual.duration }
