@@ -1,0 +1,48 @@
+// Finds out whether a cause's stutters recur on a regular beat.
+import ./event { Micros }
+import ./median { median }
+
+// Only the latest hitches count, so a beat that begins late in a playtest is still found.
+const max_hitches = 32
+
+// With fewer gaps than this, chance alone would often look like a beat.
+const min_gaps_on_beat = 4
+
+// Stutters in consecutive frames, which a player feels as one.
+type Hitch { start: Micros, last_frame: Size }
+
+pub type Rhythm { hitches: List<Hitch> = [] }  // In the order of their frames.
+
+pub fn Rhythm.new() -> Rhythm { Rhythm {} }
+
+// An area's first frames are judged late, so stutters may come out of order.
+pub fn Rhythm.add(edit self, frame_number: Size, start: Micros) {
+  at = @hitches.partition_point(hitch => hitch.last_frame < frame_number)
+  if edit @hitches.get(at - 1) is some(previous) and previous.last_frame + 1 == frame_number {
+    previous.last_frame = frame_number
+  } else {
+    @hitches.insert(at, Hitch { start, last_frame: frame_number })
+    if @hitches.size > max_hitches { @hitches.remove(0) }
+  }
+}
+
+// Returns the median gap between hitches, if at least three quarters of the gaps keep that beat.
+pub fn Rhythm.beat(self) -> Micros? {
+  var gaps = List<Micros>()
+  for at in 1..@hitches.size {
+    // The clock goes back when the game is restarted, and then the real gap isn't known.
+    gap = @hitches[at].start - @hitches[at - 1].start
+    if gap > 0 { gaps.push(gap) }
+  }
+
+  if gaps.is_empty() { return none }
+
+  period = median(gaps)
+  on_beat = gaps.count(gap => is_on_beat(gap, period))
+  if on_beat >= min_gaps_on_beat and on_beat * 4 >= gaps.size * 3 { period } else { none }
+}
+
+// Regular work doesn't always cause a stutter, so a gap may skip a beat or two.
+fn is_on_beat(gap: Micros, period: Micros) -> Bool {
+  [1, 2, 3].any(beats => (gap - beats * period).abs() * 10 <= period)
+}

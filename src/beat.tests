@@ -1,0 +1,61 @@
+import random
+
+// Returns the beat, in milliseconds, of separate hitches that start at these times.
+fn beat_of(starts_ms: [Int]) -> Int? {
+  var rhythm = Rhythm.new()
+  for at, ms in starts_ms { rhythm.add(at * 10, ms * 1000) }
+  rhythm.beat().map(period => period / 1000)
+}
+
+test "it takes five hitches to make a beat" {
+  expect beat_of([]) is none and beat_of([0]) is none and beat_of([0, 3000, 6000, 9000]) is none
+  expect beat_of([0, 3000, 6000, 9000, 12000]) == 3000
+}
+
+test "a gap may be off by a tenth of the beat" {
+  expect beat_of([0, 1000, 2100, 3100, 4000]) == 1000
+  expect beat_of([0, 1000, 2101, 3101, 4001]) is none
+}
+
+test "a beat survives a skipped turn and a trip away from the camp" {
+  expect beat_of([0, 1000, 3000, 4000, 5000, 47_500, 48_500]) == 1000
+}
+
+test "a beat survives a restart of the game's clock" {
+  expect beat_of([5000, 7000, 9000, 300, 2300, 4300]) == 2000
+}
+
+test "hitches at one instant have no beat" { expect beat_of([5, 5, 5, 5, 5, 5]) is none }
+
+test "slow frames in a row are one hitch" {
+  var rhythm = Rhythm.new()
+  for turn in 0..5 {
+    expect rhythm.beat() is none
+    for at in 0..50 { rhythm.add(turn * 200 + at, turn * 4_000_000 + at * 40_000) }
+  }
+
+  expect rhythm.beat() == 4_000_000
+}
+
+test "stutters can be added out of order" {
+  var rhythm = Rhythm.new()
+  for second in [3, 1, 4, 0, 2] { rhythm.add(second * 60, second * 1_000_000) }
+  expect rhythm.beat() == 1_000_000
+}
+
+test "an old beat gives way to a new one" {
+  earlier = List.filled_by(200, at => at * 700)
+  expect beat_of(earlier + List.filled_by(32, at => 200_000 + at * 5000)) == 5000
+}
+
+test "hitches at random times are seldom called regular" {
+  count = each(5, 6, 10, 30)
+  var rng = random.new(1), mistakes = 0
+  for _ in 0..500 {
+    if beat_of(List.filled_by(count, _ => rng.below(600_000)).sorted()) is not none {
+      mistakes += 1
+    }
+  }
+
+  expect mistakes <= 10
+}
