@@ -1,7 +1,8 @@
-// Frames for the other tests.
+// Frames and logs for the other tests.
 import ./baseline { Baseline, Threshold }
 import ./event { Micros }
 import ./frame { Frame, Heading, OpenFrame }
+import ./monitor { Monitor }
 import ./stutter { Stutter }
 
 // A path, such as "Update/AI", and how many milliseconds its last name takes.
@@ -26,4 +27,30 @@ pub fn stutter_of(take slow: Frame, ordinary: [Cost]) -> Stutter {
   known.add(frame_of(ordinary, area: slow.heading.area))
   usual = known.usual_for(slow, Threshold {})
   Stutter.new(slow, usual)
+}
+
+// A log that's written a few frames at a time.
+pub data Playtest { text: Text = "", now: Micros = 0 }
+
+// Adds `count` frames like that of `frame_of`.
+pub fn Playtest.draw(edit self, count: Int, costs: [Cost], area: Str = "camp") {
+  for _ in 0..count {
+    @log("frame {area}")
+    for (path, ms) in costs {
+      names = path.split('/').list()
+      for name in names { @log("start {name}") }
+      @now += ms * 1000
+      for _, name in reverse names { @log("end {name}") }
+    }
+
+    @log("drawn")
+  }
+}
+
+pub fn Playtest.log(edit self, words: Str) { @text.add("{@now} {words}\n") }
+
+// Gives the monitor the lines that were written since the last call.
+pub fn Playtest.send_to(edit self, edit watcher: Monitor) {
+  for line in @text.lines() { watcher.add_line(line) }
+  @text.clear()
 }

@@ -1,0 +1,98 @@
+// Everything that has been learned from the log so far.
+import ./assembler { Assembler, Broken, Outcome }
+import ./baseline { Baseline, Threshold }
+import ./cause { Cause }
+import ./event { Micros }
+import ./frame { Frame }
+import ./stutter { Stutter }
+
+// An area's frames aren't judged until it has this many, and then the early ones are judged too.
+pub const frames_to_learn = 30
+
+const max_broken_kept = 100
+
+// A position in `Monitor.causes`, which never changes.
+pub type CauseId = Size
+
+pub type Monitor {
+  pub readonly causes: List<Cause> = [],
+  pub readonly broken_count: Size = 0,
+  pub readonly latest_broken: Deque<Broken> = Deque(),  // The newest is first.
+  pub readonly area: Text? = none,                      // Where the latest whole frame was drawn.
+  threshold: Threshold,
+  assembler: Assembler = Assembler.new(),
+  baselines: Map<Text, Baseline> = Map(),
+  cause_ids: Map<List<Text>, CauseId> = Map(),
+}
+  claim every area, known in @baselines { known.area == area }
+
+pub fn Monitor.new(threshold: Threshold = Threshold {}) -> Monitor { Monitor { threshold } }
+
+pub fn Monitor.add_line(edit self, line: [u8]) {
+  if @assembler.add(event.parse(line)) is some(outcome) { @add_outcome(outcome) }
+}
+
+// Call this when the log starts again from its first line. What was found so far is kept.
+pub fn Monitor.restart_log(edit self) {
+  if @assembler.restart() is some(outcome) { @add_outcome(outcome) }
+}
+
+pub fn Monitor.stutter_count(self) -> Int { @causes.sum(each => Int(each.count)) }
+
+pub fn Monitor.stray_lines(self) -> Size { @assembler.stray_lines }
+
+// How long a frame usually takes in the current area, or none while that's still being learned.
+pub fn Monitor.usual_duration(self) -> Micros? {
+  known = try @baselines.get(try @area)
+  if known.frames.size < frames_to_learn { none } else { known.usual_duration() }
+}
+
+fn Monitor.add_outcome(edit self, take outcome: Outcome) {
+  // A broken frame is counted, and has no effect on any baseline or cause.
+  claim if old outcome is :broken(_) {
+    @broken_count == old @broken_count + 1
+      and identical(@baselines, old @baselines)
+      and identical(@causes, old @causes)
+  }
+
+  match take outcome {
+    :whole(whole) => @add_whole(whole)
+    :broken(broken) => {
+      @broken_count += 1
+      @latest_broken.push_front(broken)
+      if @latest_broken.size > max_broken_kept { @latest_broken.pop_back() }
+    }
+  }
+}
+
+fn Monitor.add_whole(edit self, take whole: Frame) {
+  area = whole.heading.area
+  edit known = @baselines.get_or_insert_by(area, () => Baseline.new(area))
+  known.add(whole)
+  stutters = new_stutters(known, @threshold)
+  for found in take stutters { @add_stutter(found) }
+  @area = area
+}
+
+// Judges the frames that fall due now that the baseline has one more.
+fn new_stutters(known: Baseline, threshold: Threshold) -> List<Stutter> {
+  count = known.frames.size
+  if count < frames_to_learn { return [] }
+
+  usual = known.usual_duration()
+  first_due = if count == frames_to_learn { 0 } else { count - 1 }
+  var stutters = List<Stutter>()
+  for at in first_due..count {
+    due = known.frames[at]
+    if threshold.is_stutter(due.duration, usual) {
+      stutters.push(Stutter.new(due, known.usual_for(due, threshold)))
+    }
+  }
+
+  stutters
+}
+
+fn Monitor.add_stutter(edit self, take found: Stutter) {
+  id = @cause_ids.get_or_insert(found.blamed_path(), @causes.size)
+  if id == @causes.size { @causes.push(Cause.new(found)) } else { @causes[id].add(found) }
+}

@@ -1,0 +1,82 @@
+import ./samples { Playtest }
+
+fn watch(take log: Playtest) -> Monitor {
+  var monitor = Monitor.new()
+  log.send_to(edit monitor)
+  monitor
+}
+
+// Returns each cause's path and count.
+fn Monitor.findings(self) -> List<Text> {
+  @causes.map(each => "{each.path.join("/")} {each.count}")
+}
+
+test "stutters are grouped by the whole path of the work that's blamed" {
+  var log = Playtest {}
+  log.draw(40, [("AI/Sort", 5), ("Render/Sort", 5)])
+  log.draw(2, [("AI/Sort", 30), ("Render/Sort", 5)])
+  log.draw(1, [("AI/Sort", 5), ("Render/Sort", 30)])
+  expect watch(log).findings() == ["AI/Sort 2", "Render/Sort 1"]
+}
+
+test "each area has its own normal, and a cause covers them all" {
+  var log = Playtest {}
+  for _ in 0..40 {
+    log.draw(2, [("Render", 5), ("AI", 1)], "forest")
+    log.draw(1, [("Render", 30), ("AI", 1)], "camp")
+  }
+
+  expect watch(log).findings().is_empty()
+
+  // By the forest's normal, Render would be blamed for the first of these.
+  log.draw(1, [("Render", 30), ("AI", 20)], "camp")
+  log.draw(1, [("Render", 5), ("AI", 20)], "forest")
+  expect watch(log).findings() == ["AI 2"]
+}
+
+test "a stutter on entering an area is caught once the area is learned, and only once" {
+  var log = Playtest {}
+  log.draw(1, [("Load", 200)])
+  log.draw(28, [("AI", 10)])
+  expect watch(log).findings().is_empty() and watch(log).usual_duration() is none
+  log.draw(each(1, 2, 200), [("AI", 10)])
+  expect watch(log).findings() == ["Load 1"] and watch(log).usual_duration() == 10_000
+}
+
+test "broken frames are neither stutters nor normal, however many there are" {
+  var log = Playtest {}
+  log.draw(30, [("AI", 10)])
+  for _ in 0..150 {
+    log.log("frame camp")
+    log.log("start AI")
+    log.now += 90_000
+    log.log("drawn")
+  }
+
+  log.draw(1, [("AI", 20)])
+  monitor = watch(log)
+  expect monitor.findings() == ["AI 1"] and monitor.usual_duration() == 10_000
+  expect monitor.broken_count == 150 and monitor.latest_broken.size == 100
+  expect monitor.latest_broken[0].number == 180
+}
+
+test "jobs that each run in most frames can stutter by running together, though none grew" {
+  var log = Playtest {}
+  for _ in 0..20 {
+    log.draw(1, [("a", 20), ("b", 21)])
+    log.draw(1, [("b", 21), ("c", 21)])
+    log.draw(1, [("a", 20), ("c", 21)])
+  }
+
+  log.draw(1, [("a", 20), ("b", 21), ("c", 21)])
+  expect watch(log).findings() == ["b 1"]
+}
+
+test "the longest possible frames can be added up" {
+  var log = Playtest {}
+  for _ in 0..200 {
+    log.text.add("0 frame camp\n0 drawn\n".repeat(2) + "0 frame camp\n{Micros.largest()} drawn\n")
+  }
+
+  expect watch(log).stutter_count() == 200
+}
