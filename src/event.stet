@@ -12,10 +12,11 @@ pub type Event =
 pub type Line = event(time: Micros, Event) | comment | unreadable
 
 const blanks = ascii_set(" \t")
+const byte_order_mark: [u8; 3] = [0xef, 0xbb, 0xbf]
 
 // A blank line counts as a comment.
 pub fn parse(bytes: [u8]) -> Line {
-  trimmed = bytes.trim()
+  trimmed = (bytes.strip_prefix(byte_order_mark) else bytes).trim()
   if trimmed.is_empty() or trimmed.starts_with("#") { return :comment }
 
   text = trimmed.utf8() else return :unreadable

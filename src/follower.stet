@@ -1,0 +1,76 @@
+// Follows a log file as it grows, and as a restarted game empties or replaces it.
+import io
+import streams { LineReader }
+import system
+import ./monitor { Monitor }
+
+// A chunk is at most 256 KB, so keys are still answered while a long log is being read.
+const chunks_per_poll = 8
+
+// This covers several lines, whose times won't be the same in another run of the game.
+const tail_size = 256
+
+pub type Progress = caught_up | behind
+
+pub type Follower { pub readonly path: Path, file: io.File? = none, place: Place = Place {} }
+
+// How far the file has been read.
+type Place {
+  offset: Size = 0,
+  tail: List<u8> = [],                                  // The bytes just before `offset`.
+  lines: LineReader = LineReader.new(system.no_limit),  // It holds any half-written line.
+}
+
+pub fn Follower.new(take path: Path) -> Follower { Follower { path } }
+
+// Gives the monitor some of the lines that it hasn't seen. After a failure, it can be called again.
+pub fn Follower.poll(edit self, edit watcher: Monitor) -> Progress {
+  for _ in 0..chunks_per_poll {
+    if not @read_chunk(edit watcher) and not @open_if_new(edit watcher) { return :caught_up }
+  }
+
+  :behind
+}
+
+// Returns false if there's no more to read.
+fn Follower.read_chunk(edit self, edit watcher: Monitor) -> Bool {
+  file = @file else return false
+
+  // The tail is read again, since a file that was emptied may have grown past `offset` already.
+  var bytes = List<u8>()
+  _ = file.read_more(@place.offset - @place.tail.size, edit bytes)
+  if not bytes.starts_with(@place.tail) {
+    @start_over(edit watcher)
+    return true
+  }
+
+  var fresh = copy bytes[@place.tail.size..]
+  if fresh.is_empty() { return false }
+
+  @place.offset += fresh.size
+  @place.tail = bytes.last_items(tail_size)
+  while @place.next_line(edit fresh) { watcher.add_line(@place.lines.line()) }
+  true
+}
+
+fn Place.next_line(edit self, edit bytes: List<u8>) -> Bool {
+  @lines.next_from_buffer(edit bytes, false) catch _ { panic("lines have no limit") }
+}
+
+// Returns false if the path still leads to the file that's open.
+fn Follower.open_if_new(edit self, edit watcher: Monitor) -> Bool {
+  current = io.stat(@path) else fail io.error(@path, :missing)
+  if @file is some(file) and file.stat().is_same_file(current) { return false }
+
+  // Reading a pipe would freeze the screen until its writer had something to say.
+  if current.kind is not :file { fail io.error(@path, :not_file) }
+
+  @file = io.open(@path)
+  @start_over(edit watcher)
+  true
+}
+
+fn Follower.start_over(edit self, edit watcher: Monitor) {
+  @place = Place {}
+  watcher.restart_log()
+}

@@ -1,0 +1,89 @@
+import system { FakeDisk }
+import ./samples { Playtest }
+
+with Fs, Disk, FileInfo, FileControl = FakeDisk.new()
+
+// A log of 41 frames, whose last is a stutter that's blamed on `culprit`.
+fn log_blaming(culprit: Str) -> Text {
+  var log = Playtest {}
+  log.draw(40, [("Update/AI", 5), ("Update/Physics", 5), ("Render/Tents", 5)])
+  log.draw(1, [(culprit, 50)])
+  log.text
+}
+
+fn Follower.catch_up(edit self, edit watcher: Monitor) {
+  while @poll(edit watcher) is :behind {}
+}
+
+// Returns the path and the frame of each stutter.
+fn findings(watcher: Monitor) -> List<Text> {
+  watcher.causes.flat_map(cause => {
+    cause.worst.examples.map(found => "{cause.path.join("/")} {found.number()}")
+  })
+}
+
+test "it doesn't matter how the log is cut into writes" (sizes: List<u8>) {
+  run_as_written()
+  whole = log_blaming("Café")
+  var follower = Follower.new("game.log"), watcher = Monitor.new(), written = 0
+  for size in sizes.map(size => Int(size)) + [whole.size] {
+    written += size
+    Fs.write_file("game.log", whole.bytes.first_items(written))
+    follower.catch_up(edit watcher)
+  }
+
+  expect findings(watcher) == ["Café 41"] and watcher.broken_count + watcher.stray_lines() == 0
+}
+
+test "a log from Windows is read, even a byte at a time" {
+  whole = concat([[0xef, 0xbb, 0xbf], "0 frame café\r\n9 drawn\r\n"])
+  var follower = Follower.new("game.log"), watcher = Monitor.new()
+  for written in 0..=whole.size {
+    expect watcher.area is none
+    Fs.write_file("game.log", whole[..written])
+    follower.catch_up(edit watcher)
+  }
+
+  expect watcher.area == "café"
+}
+
+test "a log that's written afresh is read from its start, whether it's shorter or longer" {
+  culprit = each("AI", "Load", "Pathfinding")
+  var follower = Follower.new("game.log"), watcher = Monitor.new()
+  Fs.write_file("game.log", log_blaming("Save") + "999999 frame camp\n999999 sta")
+  follower.catch_up(edit watcher)
+  Fs.write_file("game.log", log_blaming(culprit) + each("", "\n".repeat(100)))
+  follower.catch_up(edit watcher)
+  expect findings(watcher) == ["Save 41", "{culprit} 83"] and watcher.broken_count == 1
+}
+
+test "a log that's moved aside is read to its end before the new one" {
+  var follower = Follower.new("game.log"), watcher = Monitor.new()
+  Fs.write_file("game.log", "")
+  follower.catch_up(edit watcher)
+  io.append_lines("game.log", log_blaming("Save"))
+  io.rename("game.log", "old.log")
+  io.save("game.log", log_blaming("Load"))
+  follower.catch_up(edit watcher)
+  expect findings(watcher) == ["Save 41", "Load 82"]
+}
+
+test "a log that isn't there yet is read once it appears" {
+  var follower = Follower.new("game.log"), watcher = Monitor.new()
+  expect follower.poll(edit watcher) fails io.Error { reason: :missing, .. }
+  Fs.write_file("game.log", log_blaming("Save"))
+  follower.catch_up(edit watcher)
+  expect findings(watcher) == ["Save 41"]
+}
+
+test "a failing disk neither loses nor repeats a line" {
+  var follower = Follower.new("game.log"), watcher = Monitor.new()
+  Fs.write_file("game.log", log_blaming("Save"))
+  simulate(
+    () => for _ in 0..3 {
+      _ = follower.poll(edit watcher) catch _ {}
+    }
+  )
+  follower.catch_up(edit watcher)
+  expect findings(watcher) == ["Save 41"] and watcher.broken_count == 0
+}
