@@ -9,8 +9,11 @@ pub const window = 120
 
 pub type Percent = Size where it >= 1
 
+pub const default_percent = 50
+pub const default_extra = 4ms
+
 // How much longer than usual a frame has to take to be a stutter. It has to pass both marks.
-pub data Threshold { percent: Percent = 50, extra: Duration = 4ms }
+pub data Threshold { percent: Percent = default_percent, extra: Duration = default_extra }
 
 pub fn Threshold.is_stutter(self, duration: Micros, usual: Micros) -> Bool {
   claim if result { duration > usual }

@@ -61,6 +61,7 @@ fn Place.next_line(edit self, edit bytes: List<u8>) -> Bool {
 fn Follower.open_if_new(edit self, edit watcher: Monitor) -> Bool {
   current = io.stat(@path) else fail io.error(@path, :missing)
   if @file is some(file) and file.stat().is_same_file(current) { return false }
+  if current.kind is :folder { fail io.error(@path, :is_folder) }
 
   // Reading a pipe would freeze the screen until its writer had something to say.
   if current.kind is not :file { fail io.error(@path, :not_file) }

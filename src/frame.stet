@@ -3,6 +3,7 @@ import ./event { Micros }
 
 // The position of the frame itself in its tree. Its own time is whatever no named work covers.
 pub const root: Size = 0
+pub const root_name = "(frame)"
 
 // Every run, in one frame, of the work that has this name and this parent. A tree is a flat list of
 // these, in which a parent comes before its children, so no depth of nesting needs recursion.
@@ -74,7 +75,7 @@ pub type OpenFrame {
 pub fn OpenFrame.new(take heading: Heading) -> OpenFrame {
   claim result.running.is_empty() and result.now == heading.start
 
-  OpenFrame { now: heading.start, heading, work: [Work { name: "(frame)", parent: none }] }
+  OpenFrame { now: heading.start, heading, work: [Work { name: root_name, parent: none }] }
 }
 
 fn OpenFrame.innermost(self) -> Size { @running.last()?.position else root }

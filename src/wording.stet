@@ -1,0 +1,24 @@
+// How findings are put into words, for both the screen and a saved report.
+import ./cause { Cause }
+import ./event { Micros }
+import ./frame
+
+// Milliseconds, rounded to a tenth.
+pub fn ms(time: Micros) -> Text { tenths((time + 50) / 100) }
+
+// Milliseconds or seconds, with the unit.
+pub fn span(time: Duration) -> Text {
+  if time < 1s { "{ms(time.micros())} ms" } else { "{tenths((time.ms() + 50) / 100)} s" }
+}
+
+fn tenths(count: Int) -> Text { "{count / 10}.{count % 10}" }
+
+pub fn path(names: [Text]) -> Text {
+  if names.is_empty() { frame.root_name } else { names.join(" > ") }
+}
+
+pub fn beat(of: Cause) -> Text? { of.rhythm.beat().map(period => "every {span(period * 1us)}") }
+
+expect ms(0) == "0.0" and ms(16_649) == "16.6" and ms(16_950) == "17.0"
+expect span(250ms) == "250.0 ms" and span(2960ms) == "3.0 s"
+expect path([]) == "(frame)" and path(["Update", "AI"]) == "Update > AI"
