@@ -6,6 +6,12 @@ import ./frame
 // Milliseconds, rounded to a tenth.
 pub fn ms(time: Micros) -> Text { tenths((time + 50) / 100) }
 
+// Like `ms`, with a sign unless it rounds to nothing.
+pub fn change(micros: Int) -> Text {
+  size = ms(micros.abs())
+  if size == "0.0" { size } else if micros < 0 { "-{size}" } else { "+{size}" }
+}
+
 // Milliseconds or seconds, with the unit.
 pub fn span(time: Duration) -> Text {
   if time < 1s { "{ms(time.micros())} ms" } else { "{tenths((time.ms() + 50) / 100)} s" }
@@ -20,5 +26,6 @@ pub fn path(names: [Text]) -> Text {
 pub fn beat(of: Cause) -> Text? { of.rhythm.beat().map(period => "every {span(period * 1us)}") }
 
 expect ms(0) == "0.0" and ms(16_649) == "16.6" and ms(16_950) == "17.0"
+expect change(1200) == "+1.2" and change(-300) == "-0.3" and change(-49) == "0.0"
 expect span(250ms) == "250.0 ms" and span(2960ms) == "3.0 s"
 expect path([]) == "(frame)" and path(["Update", "AI"]) == "Update > AI"
