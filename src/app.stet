@@ -1,13 +1,20 @@
 // What the user is looking at. This module knows nothing about the screen or about files.
 import ./monitor { CauseId, Monitor }
+import ./stutter { Stutter }
 
 // How reading the log is going.
 pub type Status = catching_up | following | waiting | failing(reason: Text)
+
+// Without a `tree_row`, the cursor is on the work that's blamed.
+pub data Choice { cause: CauseId, example: Stutter, tree_row: Size? = none }
 
 pub type App {
   pub readonly log_name: Text,
   pub monitor: Monitor,
   pub status: Status = :catching_up,
+
+  // It holds a copy of the stutter, so that worse ones can't take it away while it's being read.
+  choice: Choice? = none,
 }
 
 pub fn App.new(log_name: Str, take monitor: Monitor) -> App { App { log_name, monitor } }
@@ -16,4 +23,34 @@ pub fn App.new(log_name: Str, take monitor: Monitor) -> App { App { log_name, mo
 pub fn App.ranking(self) -> List<CauseId> {
   ids: List<CauseId> = List.filled_by(@monitor.causes.size, id => id)
   ids.sorted_by(id => -@monitor.causes[id].lost)
+}
+
+// Until the user chooses, this is the worst stutter of whichever cause is ranked first.
+pub fn App.shown(self) -> Choice? {
+  @choice else @example_of(try @monitor.causes.find_min_by(cause => -cause.lost), 0)
+}
+
+fn App.example_of(self, cause: CauseId, rank: Int) -> Choice? {
+  Choice { cause, example: try @monitor.causes[cause].worst.examples.get(rank) }
+}
+
+// The position of a stutter among its cause's worst, or none if worse ones have pushed it out.
+pub fn App.rank_of(self, shown: Choice) -> Int? {
+  examples = @monitor.causes[shown.cause].worst.examples
+  examples.find_where(kept => kept.number() == shown.example.number())
+}
+
+pub fn App.choose_cause(edit self, cause: CauseId) { @choice = @example_of(cause, 0) }
+
+pub fn App.choose_tree_row(edit self, row: Size) {
+  @choice = @shown().map(shown => Choice { ..shown, tree_row: row })
+}
+
+pub fn App.forget_choice(edit self) { @choice = none }
+
+// Moves to a milder example, or to a worse one if `step` is negative. At either end it stays put.
+pub fn App.step_example(edit self, step: Int) {
+  shown = @shown() else return
+  rank = @rank_of(shown) else @monitor.causes[shown.cause].worst.examples.size
+  @choice = @example_of(shown.cause, rank + step) else shown
 }

@@ -1,13 +1,17 @@
 // What the screen shows, and what each key does.
 import extra/term_ui as ui
 import extra/tui { Style }
-import ./app { App }
+import ./app { App, Choice }
 import ./cause { Cause }
+import ./tree
 import ./wording
 
 const bold = Style { bold: true }
+const muted = Style { dim: true }
 const warning = Style { color: :yellow }
 const alarm = Style { color: :red, bold: true }
+
+const max_cause_rows = 8
 
 const cause_columns = [
   ui.TableColumn { title: "Cause" },
@@ -17,10 +21,15 @@ const cause_columns = [
   ui.TableColumn { title: "Beat", width: :fixed(14), align: :right },
 ]
 
+const tree_columns = tree.Column.all.map(column => match column {
+  :work => ui.TableColumn { title: column.title }
+  else => ui.TableColumn { title: column.title, width: :fit, align: :right }
+})
+
 // This runs again after every key or timer, so it changes the state only inside a handler.
 pub fn show(edit state: App) {
   header(state)
-  ui.panel("Causes", () => cause_list(state))
+  stutter_browser(edit state)
   if ui.is_pressed(:char('q'), help: "quit") { ui.quit() }
   ui.key_help()
 }
@@ -47,10 +56,33 @@ fn header(state: App) {
   if state.status is :failing(reason) { ui.text("Can't read the log: {reason}", style: alarm) }
 }
 
-fn cause_list(state: App) {
+fn stutter_browser(edit state: App) {
+  shown = state.shown()
+    else return ui.panel("Causes", height: :fill, () => ui.label("No stutters yet.", style: muted))
+
+  ui.with_size((_, rows) => {
+    cause_list(edit state, shown, min(rows / 4, max_cause_rows))
+    example_panel(edit state, shown)
+  })
+
+  if ui.is_pressed(:left) { state.step_example(-1) }
+  if ui.is_pressed(:right, help: "next example") { state.step_example(1) }
+  if ui.is_pressed(:escape) { state.forget_choice() }
+}
+
+fn cause_list(edit state: App, shown: Choice, max_rows: Size) {
   ranking = state.ranking()
-  _ = ui.table_list("causes", cause_columns, ranking.size, 0, (row, column) => {
-    cause_cell(state.monitor.causes[ranking[row]], column)
+  selected = ranking.find(shown.cause) else panic("every cause is ranked")
+  ui.panel(ranking.size.with_noun("cause", "causes"), height: :fit, () => {
+    chosen = ui.table_list(
+      "causes",
+      cause_columns,
+      ranking.size,
+      selected,
+      height: :fixed(min(ranking.size, max_rows) + 1),
+      (row, column) => cause_cell(state.monitor.causes[ranking[row]], column),
+    )
+    if chosen != selected { state.choose_cause(ranking[chosen]) }
   })
 }
 
@@ -72,4 +104,29 @@ fn fit_path(names: [Text], columns: Size) -> Text {
   var kept = 1
   while tui.display_width("… > {wording.path(names.last_items(kept + 1))}") <= columns { kept += 1 }
   "… > {wording.path(names.last_items(kept))}"
+}
+
+fn example_panel(edit state: App, shown: Choice) {
+  kept = state.monitor.causes[shown.cause].worst.examples.size
+  place = if state.rank_of(shown) is some(rank) { "{rank + 1}/{kept}" } else { "Outranked" }
+  ui.panel("{place} · {wording.summary(shown.example)}", () => work_tree(edit state, shown))
+}
+
+fn work_tree(edit state: App, shown: Choice) {
+  found = shown.example
+  rows = tree.rows(found)
+  blamed_row = rows.find_where(row => row.position == found.blamed) else panic("all work has a row")
+  selected = shown.tree_row else blamed_row
+  chosen = ui.table_list(
+    "tree",
+    tree_columns,
+    rows.size,
+    selected,
+    (row, column) => ui.label(
+      tree.cell(found, rows[row], tree.Column.all[column]),
+      style: if row == blamed_row { alarm } else { Style {} },
+      align: tree_columns[column].align,
+    ),
+  )
+  if chosen != selected { state.choose_tree_row(chosen) }
 }

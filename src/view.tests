@@ -50,3 +50,46 @@ test "a long path keeps its innermost names" {
   expect fit_path(names, 15) == "… > Camp > Fire"
   expect fit_path(names, 0) == "… > Fire"
 }
+
+const up = "\x1b[A"
+const down = "\x1b[B"
+const right = "\x1b[C"
+const left = "\x1b[D"
+const end = "\x1b[F"
+const escape = "\x1b"
+
+test "the arrows move among causes and their examples" {
+  var screen = Screen.new()
+  expect screen.press(down + right).contains("No stutters yet")
+  screen.stutter("Update/AI", 30)
+  screen.stutter("Update/AI", 50)
+  screen.stutter("Save", 20)
+  expect screen.press(left).contains("1/2 · Frame 51 in camp took 60.0 ms, usually 10.0 ms")
+  expect screen.press("").contains("AI ◀ 2 52.0 52.0 2.0 +50.0")
+  expect screen.press(right + right).contains("2/2 · Frame 41")
+  expect screen.press(down).contains("1/1 · Frame 61")
+  expect screen.press(up).contains("1/2 · Frame 51")
+}
+
+test "the worst stutter is shown until the user chooses one, which then stays" {
+  var screen = Screen.new()
+  screen.stutter("Save", 20)
+  expect screen.press("").contains("Frame 41")
+  screen.stutter("Load", 30)
+  expect screen.press("").contains("Frame 51")
+  expect screen.press(down).contains("Frame 41")
+
+  for _ in 0..10 { screen.stutter("Save", 40) }
+  expect screen.press("").contains("Outranked · Frame 41")
+  expect ui.highlighted_text(screen.render()).contains("Save")
+  expect screen.press(left).contains("10/10 · Frame 151")
+  expect screen.press(escape).contains("1/10 · Frame 61")
+}
+
+test "a tall tree opens at the work that's blamed, and Tab lets it scroll" {
+  var screen = Screen.new()
+  screen.stutter("Visit/".repeat(30) + "Up", 20)
+  text = screen.press("")
+  expect text.contains("Up ◀") and not text.contains("Render")
+  expect screen.press("\t" + end).contains("Render")
+}

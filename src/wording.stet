@@ -2,6 +2,7 @@
 import ./cause { Cause }
 import ./event { Micros }
 import ./frame
+import ./stutter { Stutter }
 
 // Milliseconds, rounded to a tenth.
 pub fn ms(time: Micros) -> Text { tenths((time + 50) / 100) }
@@ -24,6 +25,11 @@ pub fn path(names: [Text]) -> Text {
 }
 
 pub fn beat(of: Cause) -> Text? { of.rhythm.beat().map(period => "every {span(period * 1us)}") }
+
+pub fn summary(found: Stutter) -> Text {
+  place = "Frame {found.number()} in {found.frame.heading.area}"
+  "{place} took {ms(found.frame.duration)} ms, usually {ms(found.usual.duration)} ms"
+}
 
 expect ms(0) == "0.0" and ms(16_649) == "16.6" and ms(16_950) == "17.0"
 expect change(1200) == "+1.2" and change(-300) == "-0.3" and change(-49) == "0.0"
