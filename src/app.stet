@@ -1,5 +1,6 @@
 // What the user is looking at. This module knows nothing about the screen or about files.
-import ./monitor { CauseId, Monitor }
+import ./cause { CauseId }
+import ./monitor { Monitor }
 import ./stutter { Stutter }
 
 // How reading the log is going.

@@ -31,6 +31,9 @@ fn Worst.offer(edit self, take found: Stutter) {
   @examples.truncate(max_examples)
 }
 
+// A position in `Monitor.causes`, which never changes.
+pub type CauseId = Size
+
 pub type Cause {
   pub readonly path: List<Text>,
   pub readonly count: Size,

@@ -1,21 +1,20 @@
 // Everything that has been learned from the log so far.
 import ./assembler { Assembler, Broken, Outcome }
 import ./baseline { Baseline, Threshold }
-import ./cause { Cause }
+import ./cause { Cause, CauseId }
 import ./event { Micros }
 import ./frame { Frame }
 import ./stutter { Stutter }
+import ./timeline { Timeline }
 
 // An area's frames aren't judged until it has this many, and then the early ones are judged too.
 pub const frames_to_learn = 30
 
 const max_broken_kept = 100
 
-// A position in `Monitor.causes`, which never changes.
-pub type CauseId = Size
-
 pub type Monitor {
   pub readonly causes: List<Cause> = [],
+  pub readonly timeline: Timeline = Timeline.new(),
   pub readonly broken_count: Size = 0,
   pub readonly latest_broken: Deque<Broken> = Deque(),  // The newest is first.
   pub readonly area: Text? = none,                      // Where the latest whole frame was drawn.
@@ -58,6 +57,7 @@ fn Monitor.add_outcome(edit self, take outcome: Outcome) {
   match take outcome {
     :whole(whole) => @add_whole(whole)
     :broken(broken) => {
+      @timeline.add_broken()
       @broken_count += 1
       @latest_broken.push_front(broken)
       if @latest_broken.size > max_broken_kept { @latest_broken.pop_back() }
@@ -66,6 +66,7 @@ fn Monitor.add_outcome(edit self, take outcome: Outcome) {
 }
 
 fn Monitor.add_whole(edit self, take whole: Frame) {
+  @timeline.add_whole(whole.duration)
   area = whole.heading.area
   edit known = @baselines.get_or_insert_by(area, () => Baseline.new(area))
   known.add(whole)
@@ -94,5 +95,6 @@ fn new_stutters(known: Baseline, threshold: Threshold) -> List<Stutter> {
 
 fn Monitor.add_stutter(edit self, take found: Stutter) {
   id = @cause_ids.get_or_insert(found.blamed_path(), @causes.size)
+  @timeline.mark_stutter(found.number(), id)
   if id == @causes.size { @causes.push(Cause.new(found)) } else { @causes[id].add(found) }
 }

@@ -80,3 +80,13 @@ test "the longest possible frames can be added up" {
 
   expect watch(log).stutter_count() == 200
 }
+
+test "the timeline marks broken frames, and stutters that were judged late" {
+  var log = Playtest {}
+  log.log("drawn")
+  log.draw(1, [("Load", 200)])
+  log.draw(29, [("AI", 10)])
+  bars = watch(log).timeline.bars(31, 1, none)
+  expect bars[0].has_broken and bars[1].longest == 200_000
+  expect bars[1].cause == 0 and bars.count(bar => bar.cause is not none) == 1
+}
