@@ -3,6 +3,8 @@ import ./cause { CauseId }
 import ./monitor { Monitor }
 import ./stutter { Stutter }
 
+const max_frames_per_bar = 1024
+
 // How reading the log is going.
 pub type Status = catching_up | following | waiting | failing(reason: Text)
 
@@ -13,12 +15,19 @@ pub type App {
   pub readonly log_name: Text,
   pub monitor: Monitor,
   pub status: Status = :catching_up,
+  pub readonly frames_per_bar: Size = 16,
 
   // It holds a copy of the stutter, so that worse ones can't take it away while it's being read.
   choice: Choice? = none,
 }
 
 pub fn App.new(log_name: Str, take monitor: Monitor) -> App { App { log_name, monitor } }
+
+pub fn App.zoom_in(edit self) { @frames_per_bar = max(@frames_per_bar / 2, 1) }
+
+pub fn App.zoom_out(edit self) {
+  @frames_per_bar = min(@frames_per_bar * 2, max_frames_per_bar)
+}
 
 // The cause that has lost players the most time comes first.
 pub fn App.ranking(self) -> List<CauseId> {

@@ -2,7 +2,8 @@
 import extra/term_ui as ui
 import extra/tui { Style }
 import ./app { App, Choice }
-import ./cause { Cause }
+import ./cause { CauseId }
+import ./graph
 import ./tree
 import ./wording
 
@@ -14,6 +15,7 @@ const alarm = Style { color: :red, bold: true }
 const max_cause_rows = 8
 
 const cause_columns = [
+  ui.TableColumn { title: "", width: :fixed(1) },
   ui.TableColumn { title: "Cause" },
   ui.TableColumn { title: "Count", width: :fit, align: :right },
   ui.TableColumn { title: "Worst", width: :fixed(9), align: :right },
@@ -29,6 +31,7 @@ const tree_columns = tree.Column.all.map(column => match column {
 // This runs again after every key or timer, so it changes the state only inside a handler.
 pub fn show(edit state: App) {
   header(state)
+  graph_panel(edit state)
   stutter_browser(edit state)
   if ui.is_pressed(:char('q'), help: "quit") { ui.quit() }
   ui.key_help()
@@ -37,6 +40,7 @@ pub fn show(edit state: App) {
 fn header(state: App) {
   ui.row(gap: 2, padding: (1, 0), () => {
     ui.label(state.log_name, style: bold, width: :fill)
+    ui.label(state.monitor.timeline.frame_count.with_noun("frame", "frames"))
     ui.label(state.monitor.stutter_count().with_noun("stutter", "stutters"))
     broken = state.monitor.broken_count
     if broken > 0 { ui.label("{broken} broken", style: warning) }
@@ -54,6 +58,26 @@ fn header(state: App) {
   })
 
   if state.status is :failing(reason) { ui.text("Can't read the log: {reason}", style: alarm) }
+}
+
+fn graph_panel(edit state: App) {
+  usual = state.monitor.usual_duration()
+  place = match (state.monitor.area, usual) {
+    (none, _) => "No frames yet"
+    (some(area), none) => "Learning what's usual in {area}"
+    (some(area), some(time)) => "Now in {area}, usually {wording.ms(time)} ms"
+  }
+
+  zoom = state.frames_per_bar.with_noun("frame", "frames")
+  selected = state.shown()?.cause
+  ui.panel("{place} · {zoom} per bar", height: :percent(30), () => ui.canvas((edit canvas) => {
+    count = max(canvas.columns - graph.axis_width, 0)
+    bars = state.monitor.timeline.bars(count, state.frames_per_bar, selected)
+    graph.draw(edit canvas, bars, usual, selected)
+  }))
+
+  if ui.is_pressed(:char('+')) or ui.is_pressed(:char('=')) { state.zoom_in() }
+  if ui.is_pressed(:char('-'), help: "zoom out") { state.zoom_out() }
 }
 
 fn stutter_browser(edit state: App) {
@@ -80,18 +104,20 @@ fn cause_list(edit state: App, shown: Choice, max_rows: Size) {
       ranking.size,
       selected,
       height: :fixed(min(ranking.size, max_rows) + 1),
-      (row, column) => cause_cell(state.monitor.causes[ranking[row]], column),
+      (row, column) => cause_cell(state, ranking[row], column),
     )
     if chosen != selected { state.choose_cause(ranking[chosen]) }
   })
 }
 
-fn cause_cell(shown: Cause, column: Size) {
+fn cause_cell(state: App, id: CauseId, column: Size) {
+  shown = state.monitor.causes[id]
   match column {
-    0 => ui.with_size(height: :fixed(1), (columns, _) => ui.label(fit_path(shown.path, columns)))
-    1 => ui.label("{shown.count}", align: :right)
-    2 => ui.label(wording.span(shown.worst.examples[0].frame.duration * 1us), align: :right)
-    3 => ui.label(wording.span(shown.lost), align: :right)
+    0 => ui.label(graph.letter(id), style: graph.style(id))
+    1 => ui.with_size(height: :fixed(1), (columns, _) => ui.label(fit_path(shown.path, columns)))
+    2 => ui.label("{shown.count}", align: :right)
+    3 => ui.label(wording.span(shown.worst.examples[0].frame.duration * 1us), align: :right)
+    4 => ui.label(wording.span(shown.lost), align: :right)
     else => ui.label(wording.beat(shown) else "-", align: :right)
   }
 }

@@ -93,3 +93,12 @@ test "a tall tree opens at the work that's blamed, and Tab lets it scroll" {
   expect text.contains("Up ◀") and not text.contains("Render")
   expect screen.press("\t" + end).contains("Render")
 }
+
+test "the graph marks stutters with their cause's letter, and zooms" {
+  var screen = Screen.new()
+  for culprit in ["Save", "Load", "Save"] { screen.stutter(culprit, 20) }
+  expect screen.press("").contains("Now in camp, usually 10.0 ms · 16 frames per bar")
+  text = screen.press("++++++")
+  expect text.contains("1 frame per bar") and text.contains("│ A B A │") and text.contains("B Load")
+  expect screen.press("-".repeat(20)).contains("1,024 frames per bar")
+}

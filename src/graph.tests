@@ -1,0 +1,24 @@
+fn picture(bars: [Bar], usual: Micros?) -> List<Text> {
+  var canvas = tui.Frame.new((20, 5))
+  draw(edit canvas, bars, usual, none)
+  canvas.text().lines().map(line => "{line.trim_end()}")
+}
+
+const ordinary = Bar { longest: 15_000 }
+
+test "stutters and broken frames are marked below their bars" {
+  expect picture(
+    [ordinary, Bar { longest: 40_000, cause: 1 }, Bar { has_broken: true }, ordinary],
+    15_000,
+  ) == [" 40.0 ms┤ █", "        │ █", " 20.0 ms┤▄█ ▄", "        │██ █", "          B×"]
+}
+
+test "a huge stutter is cut off, so that the other frames still show" {
+  expect picture([ordinary, Bar { longest: Micros.largest(), cause: 99 }], 10_000)
+    == [" 60.0 ms┤ ▲", "        │ █", " 30.0 ms┤ █", "        │██", "          *"]
+}
+
+test "any bars can be drawn at any size" (bars: List<Bar>, usual: Micros?, columns: u8, rows: u8) {
+  var canvas = tui.Frame.new((Int(columns), Int(rows)))
+  draw(edit canvas, bars, usual, 0)
+}
