@@ -11,17 +11,23 @@ pub type Status = catching_up | following | waiting | failing(reason: Text)
 // Without a `tree_row`, the cursor is on the work that's blamed.
 pub data Choice { cause: CauseId, example: Stutter, tree_row: Size? = none }
 
+pub type SaveResult = saved(path: Text) | not_saved(reason: Text)
+
 pub type App {
   pub readonly log_name: Text,
+  pub readonly report_folder: Path,
   pub monitor: Monitor,
   pub status: Status = :catching_up,
+  pub last_save: SaveResult? = none,
   pub readonly frames_per_bar: Size = 16,
 
   // It holds a copy of the stutter, so that worse ones can't take it away while it's being read.
   choice: Choice? = none,
 }
 
-pub fn App.new(log_name: Str, take monitor: Monitor) -> App { App { log_name, monitor } }
+pub fn App.new(log_name: Str, take report_folder: Path, take monitor: Monitor) -> App {
+  App { log_name, report_folder, monitor }
+}
 
 pub fn App.zoom_in(edit self) { @frames_per_bar = max(@frames_per_bar / 2, 1) }
 

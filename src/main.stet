@@ -16,11 +16,12 @@ import ./view
 // Follows a game's log of nested work, and shows which work makes its frames stutter.
 data Options {
   log: cli.File,
+  reports: cli.File?,                           // the folder for saved stutters (default: stutters)
   percent: Percent = baseline.default_percent,  // a stutter is this many percent longer than usual
   extra: Duration = baseline.default_extra,     // and at least this much longer
 } where extra >= 0s, "--extra can't be negative"
 
-Options is cli.Cli { log as "LOG" }
+Options is cli.Cli { log as "LOG", reports as "--reports FOLDER" }
 
 // How long the program has to finish after a signal such as SIGTERM.
 const time_to_stop = 5s
@@ -29,7 +30,8 @@ const time_to_stop = 5s
 fn run_on_screen(options: Options) -> ui.Ending {
   threshold = Threshold { percent: options.percent, extra: options.extra }
   var log = Follower.new(options.log.path())
-  var state = App.new(options.log.text(), Monitor.new(threshold))
+  reports: Path = if options.reports is some(folder) { folder.path() } else { "stutters" }
+  var state = App.new(options.log.text(), reports, Monitor.new(threshold))
   (ending, received) = terminal.full_screen(time_to_stop, screen => with ScreenIo = screen.io() {
     // `ui.run` would copy every baseline for each key and each poll.
     ui.run_without_undo(

@@ -1,9 +1,10 @@
 // What the screen shows, and what each key does.
 import extra/term_ui as ui
 import extra/tui { Style }
-import ./app { App, Choice }
+import ./app { App, Choice, SaveResult }
 import ./cause { CauseId }
 import ./graph
+import ./report
 import ./tree
 import ./wording
 
@@ -34,7 +35,21 @@ pub fn show(edit state: App) {
   graph_panel(edit state)
   stutter_browser(edit state)
   if ui.is_pressed(:char('q'), help: "quit") { ui.quit() }
-  ui.key_help()
+  footer(edit state)
+}
+
+// The result of a save takes the place of the help until the next key.
+fn footer(edit state: App) {
+  ui.intercept_keys(_ => {
+    state.last_save = none
+    false
+  })
+
+  match state.last_save {
+    none => ui.key_help()
+    some(:saved(path)) => ui.text("Saved {path}", style: Style { color: :green })
+    some(:not_saved(reason)) => ui.text("Not saved: {reason}", style: alarm)
+  }
 }
 
 fn header(state: App) {
@@ -92,6 +107,16 @@ fn stutter_browser(edit state: App) {
   if ui.is_pressed(:left) { state.step_example(-1) }
   if ui.is_pressed(:right, help: "next example") { state.step_example(1) }
   if ui.is_pressed(:escape) { state.forget_choice() }
+  if ui.is_pressed(:char('s'), help: "save") { state.last_save = save(state, shown) }
+}
+
+fn save(state: App, shown: Choice) -> SaveResult {
+  contents = report.text(state.log_name, state.monitor.causes[shown.cause], shown.example)
+  path = report.save(state.report_folder, shown.example.number(), contents) catch e {
+    return :not_saved("{e}")
+  }
+
+  :saved(path.display())
 }
 
 fn cause_list(edit state: App, shown: Choice, max_rows: Size) {

@@ -1,5 +1,9 @@
+import io
+import system { FakeDisk, FakeLog }
 import ./monitor { Monitor }
 import ./samples { Playtest }
+
+with Fs, Disk, FileInfo, FileControl = FakeDisk.new(), Log = FakeLog.new()
 
 // The view, running with no terminal.
 type Screen { state: App, session: ui.Session, log: Playtest = Playtest {} }
@@ -7,7 +11,7 @@ type Screen { state: App, session: ui.Session, log: Playtest = Playtest {} }
 // The log begins with 40 ordinary frames.
 fn Screen.new(columns: Int = 80, rows: Int = 24) -> Screen {
   var screen = Screen {
-    state: App.new("game.log", Monitor.new()),
+    state: App.new("game.log", "bugs", Monitor.new()),
     session: ui.Session.new((columns, rows)),
   }
 
@@ -101,4 +105,23 @@ test "the graph marks stutters with their cause's letter, and zooms" {
   text = screen.press("++++++")
   expect text.contains("1 frame per bar") and text.contains("│ A B A │") and text.contains("B Load")
   expect screen.press("-".repeat(20)).contains("1,024 frames per bar")
+}
+
+test "s saves the stutter that's on the screen, even after worse ones have arrived" {
+  var screen = Screen.new()
+  screen.stutter("Load", 30)
+  screen.stutter("Load", 20)
+  expect screen.press(right).contains("Frame 51")
+  for _ in 0..10 { screen.stutter("Load", 40) }
+  expect screen.press("s").contains("Saved bugs/frame-51.txt")
+  expect io.read_text("bugs/frame-51.txt").starts_with("Frame 51 in camp took 30.0 ms")
+  expect screen.press("s").contains("Saved bugs/frame-51-2.txt")
+  expect not screen.press(left).contains("Saved")
+}
+
+test "a save that fails says so" {
+  var screen = Screen.new()
+  screen.stutter("Load", 30)
+  Fs.free_bytes = 0
+  expect screen.press("s").contains("Not saved") and not io.exists("bugs/frame-41.txt")
 }

@@ -38,6 +38,9 @@ fn main() {
   wait_for(terminal, edit screen, "1 stutter")
   io.append_lines("game.log", frame_taking(70))
   wait_for(terminal, edit screen, "2 stutters")
+  terminal.add("s".bytes)
+  wait_for(terminal, edit screen, "Saved stutters/frame-42.txt")
+  if not io.read_text("stutters/frame-42.txt").contains("Campfire") { panic("the report is wrong") }
   terminal.add("q".bytes)
 
   // Read to the end, since it can't end while the terminal's buffer is full.

@@ -1,0 +1,43 @@
+import system { FakeDisk, FakeLog }
+import tasks
+import ./samples { frame_of, stutter_of }
+
+with Fs, Disk, FileInfo, FileControl = FakeDisk.new(), Log = FakeLog.new()
+
+test "a report has the cause, where to find the frame, and the whole tree" {
+  slow = frame_of([("Render", 7), ("Update", 1), ("Update/AI", 30)], 41, "camp", 5000)
+  found = stutter_of(slow, [("Render", 8), ("Update", 1), ("Update/AI", 2)])
+  expect text("game.log", Cause.new(found), found) == """
+    Frame 41 in camp took 38.0 ms, usually 11.0 ms
+
+    Cause:   Update > AI
+    Cost:    30.0 ms of its own, usually 2.0 ms
+    So far:  1 stutter in camp, losing 27.0 ms
+    Beat:    none found
+    Log:     game.log, line 1, time 5000
+
+    Times are in ms. Own time leaves out children.
+    Usual is the median of 1 ordinary frame in camp.
+
+    Calls  Total   Own  Usual own  Change  Work
+        1   38.0   0.0        0.0     0.0  (frame)
+        2   31.0   1.0        1.0     0.0    Update
+        1   30.0  30.0        2.0   +28.0      AI ◀
+        1    7.0   7.0        8.0    -1.0    Render
+
+    """
+}
+
+test "escapes in the log don't reach whoever prints the report" {
+  found = stutter_of(frame_of([("\x1b[2J", 30)], area: "\x1b[H"), [("AI", 1)])
+  expect not text("game.log", Cause.new(found), found).contains("\x1b")
+}
+
+test "monitors that save the same frame at once each get their own file" {
+  run_as_written()
+  io.make_folders("bugs")
+  io.save("bugs/frame-7.txt", "yesterday's")
+  paths = tasks.map_index(3, at => save("bugs", 7, "report {at}"))
+  expect paths.map(path => io.read_text(path)) == ["report 0", "report 1", "report 2"]
+  expect io.read_text("bugs/frame-7.txt") == "yesterday's"
+}
