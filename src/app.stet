@@ -13,11 +13,15 @@ pub data Choice { cause: CauseId, example: Stutter, tree_row: Size? = none }
 
 pub type SaveResult = saved(path: Text) | not_saved(reason: Text)
 
+pub type Dialog = keys | broken_frames
+
 pub type App {
   pub readonly log_name: Text,
   pub readonly report_folder: Path,
   pub monitor: Monitor,
   pub status: Status = :catching_up,
+  pub dialog: Dialog? = none,
+  pub readonly is_tree_enlarged: Bool = false,
   pub last_save: SaveResult? = none,
   pub readonly frames_per_bar: Size = 16,
 
@@ -62,7 +66,15 @@ pub fn App.choose_tree_row(edit self, row: Size) {
   @choice = @shown().map(shown => Choice { ..shown, tree_row: row })
 }
 
-pub fn App.forget_choice(edit self) { @choice = none }
+// Enlarging a stutter's tree counts as choosing it.
+pub fn App.toggle_tree(edit self) {
+  @choice = @shown()
+  @is_tree_enlarged = not @is_tree_enlarged
+}
+
+pub fn App.go_back(edit self) {
+  if @is_tree_enlarged { @is_tree_enlarged = false } else { @choice = none }
+}
 
 // Moves to a milder example, or to a worse one if `step` is negative. At either end it stays put.
 pub fn App.step_example(edit self, step: Int) {

@@ -3,6 +3,7 @@ import extra/term_ui as ui
 import extra/tui { Style }
 import ./app { App, Choice, SaveResult }
 import ./cause { CauseId }
+import ./dialogs
 import ./graph
 import ./report
 import ./tree
@@ -32,8 +33,9 @@ const tree_columns = tree.Column.all.map(column => match column {
 // This runs again after every key or timer, so it changes the state only inside a handler.
 pub fn show(edit state: App) {
   header(state)
-  graph_panel(edit state)
+  if not state.is_tree_enlarged { graph_panel(edit state) }
   stutter_browser(edit state)
+  dialogs.show(edit state)
   if ui.is_pressed(:char('q'), help: "quit") { ui.quit() }
   footer(edit state)
 }
@@ -100,13 +102,17 @@ fn stutter_browser(edit state: App) {
     else return ui.panel("Causes", height: :fill, () => ui.label("No stutters yet.", style: muted))
 
   ui.with_size((_, rows) => {
-    cause_list(edit state, shown, min(rows / 4, max_cause_rows))
+    if not state.is_tree_enlarged {
+      cause_list(edit state, shown, (rows / 4).clamp(1, max_cause_rows))
+    }
+
     example_panel(edit state, shown)
   })
 
   if ui.is_pressed(:left) { state.step_example(-1) }
   if ui.is_pressed(:right, help: "next example") { state.step_example(1) }
-  if ui.is_pressed(:escape) { state.forget_choice() }
+  if ui.is_pressed(:enter, help: "tree") { state.toggle_tree() }
+  if ui.is_pressed(:escape) { state.go_back() }
   if ui.is_pressed(:char('s'), help: "save") { state.last_save = save(state, shown) }
 }
 
@@ -123,6 +129,7 @@ fn cause_list(edit state: App, shown: Choice, max_rows: Size) {
   ranking = state.ranking()
   selected = ranking.find(shown.cause) else panic("every cause is ranked")
   ui.panel(ranking.size.with_noun("cause", "causes"), height: :fit, () => {
+    ui.autofocus("causes")
     chosen = ui.table_list(
       "causes",
       cause_columns,

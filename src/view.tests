@@ -125,3 +125,44 @@ test "a save that fails says so" {
   Fs.free_bytes = 0
   expect screen.press("s").contains("Not saved") and not io.exists("bugs/frame-41.txt")
 }
+
+test "b lists the broken frames" {
+  var screen = Screen.new()
+  expect screen.press("b").contains("None so far")
+  for words in ["frame cave", "start Bats", "drawn"] { screen.log.log(words) }
+  expect screen.press("").contains("Frame 41 in cave, line 323: Bats started and didn't end")
+  text = screen.press(each("b", escape))
+  expect text.contains("1 broken") and text.contains("×") and not text.contains("Bats")
+}
+
+test "? lists the keys, and q still quits" {
+  var screen = Screen.new()
+  expect screen.press("?").contains("Zoom the graph")
+  _ = screen.press("q")
+  expect screen.session.has_quit()
+}
+
+test "Enter gives the tree the whole screen, and holds it there" {
+  var screen = Screen.new()
+  screen.stutter("Save", 20)
+  expect not screen.press("\r").contains("per bar")
+  screen.stutter("Load", 90)
+  text = screen.press(each("\r", escape))
+  expect text.contains("per bar") and text.contains("Frame 41")
+  expect screen.press(up).contains("Frame 51")
+}
+
+test "any keys work at any size, while stutters arrive" (columns: u8, rows: u8, choices: [u8; 12]) {
+  var screen = Screen.new(Int(columns) / 2, Int(rows) / 6)
+  for choice in choices {
+    if choice % 3 == 0 { screen.stutter("Job {choice % 4}/Step", Int(choice)) }
+    _ = screen.render()
+    events = screen.session.active_events()
+    screen.session.send_event(events[choice % events.size])
+  }
+
+  _ = screen.render()
+  if screen.state.shown() is some(shown) {
+    expect shown.example.blamed_path() == screen.state.monitor.causes[shown.cause].path
+  }
+}

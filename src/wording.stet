@@ -1,7 +1,7 @@
 // How findings are put into words, for both the screen and a saved report.
 import ./cause { Cause }
 import ./event { Micros }
-import ./frame
+import ./frame { Flaw }
 import ./stutter { Stutter }
 
 // Milliseconds, rounded to a tenth.
@@ -29,6 +29,17 @@ pub fn beat(of: Cause) -> Text? { of.rhythm.beat().map(period => "every {span(pe
 pub fn summary(found: Stutter) -> Text {
   place = "Frame {found.number()} in {found.frame.heading.area}"
   "{place} took {ms(found.frame.duration)} ms, usually {ms(found.usual.duration)} ms"
+}
+
+pub fn flaw(found: Flaw) -> Text {
+  match found {
+    :never_ended(name) => "{name} started and didn't end"
+    :never_started(name) => "{name} ended without a start"
+    :frame_never_ended => "it was never drawn"
+    :frame_never_started => "it was drawn without a start"
+    :time_went_back => "the time went back"
+    :unreadable_line => "that line can't be read"
+  }
 }
 
 expect ms(0) == "0.0" and ms(16_649) == "16.6" and ms(16_950) == "17.0"
