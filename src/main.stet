@@ -8,18 +8,22 @@ import terminal
 import extra/term_ui as ui
 import ./app { App }
 import ./baseline { Percent, Threshold }
+import ./demo { Game }
 import ./follower { Follower }
 import ./monitor { Monitor }
-import ./source
+import ./source { Source }
 import ./view
 
 // Follows a game's log of nested work, and shows which work makes its frames stutter.
 data Options {
-  log: cli.File,
+  log: cli.File?,
+  demo: Bool,                                   // watch a made-up game in place of a log
   reports: cli.File?,                           // the folder for saved stutters (default: stutters)
   percent: Percent = baseline.default_percent,  // a stutter is this many percent longer than usual
   extra: Duration = baseline.default_extra,     // and at least this much longer
-} where extra >= 0s, "--extra can't be negative"
+}
+  where extra >= 0s, "--extra can't be negative",
+    demo == (log is none), "give either a LOG or --demo"
 
 Options is cli.Cli { log as "LOG", reports as "--reports FOLDER" }
 
@@ -29,15 +33,20 @@ const time_to_stop = 5s
 // Takes over the terminal, runs the view until it ends, and then puts the terminal back.
 fn run_on_screen(options: Options) -> ui.Ending {
   threshold = Threshold { percent: options.percent, extra: options.extra }
-  var log = Follower.new(options.log.path())
+  var input: Source = if options.log is some(file) {
+    :log(Follower.new(file.path()))
+  } else {
+    :demo(Game.new(1))
+  }
+
   reports: Path = if options.reports is some(folder) { folder.path() } else { "stutters" }
-  var state = App.new(options.log.text(), reports, Monitor.new(threshold))
+  var state = App.new(options.log?.text() else "demo", reports, Monitor.new(threshold))
   (ending, received) = terminal.full_screen(time_to_stop, screen => with ScreenIo = screen.io() {
     // `ui.run` would copy every baseline for each key and each poll.
     ui.run_without_undo(
       ui.Options { uses_alt: false },
       (edit provider) => with ui.View = edit provider {
-        source.keep_reading(edit log, edit state)
+        input.keep_reading(edit state)
         view.show(edit state)
       },
     )

@@ -67,6 +67,18 @@ test "it says why the log can't be read" {
   })
 }
 
+test "--demo needs no log" {
+  Env.arguments = ["--demo"]
+  while_running(() => { expect screen_soon().contains("every 3.0 s") })
+}
+
+test "a command line that makes no sense is refused" {
+  Env.arguments = each("", "a.log --demo", "a.log --percent=0", "a.log --extra=-1ms")
+    .words()
+    .map(word => "{word}")
+  expect main() == 2
+}
+
 test "Ctrl-C isn't a success" {
   run_as_written()
   Stdin.after(1s, "\x03")

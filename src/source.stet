@@ -1,18 +1,39 @@
 // Keeps the app up to date with its log.
 import extra/term_ui as ui
-import ./app { App }
+import ./app { App, Status }
+import ./demo { Game }
 import ./follower { Follower }
+import ./monitor { Monitor }
 
 const poll_interval = 50ms
 
-// Call this in each pass of the view.
-pub fn keep_reading(edit log: Follower, edit state: App) {
-  if not ui.every("read", if state.status is :catching_up { 1ms } else { poll_interval }) { return }
+// The demo begins this far into its playtest, so that there's something to see at once.
+const demo_head_start = 90s
 
-  progress = log.poll(edit state.monitor) catch e {
-    state.status = if e.reason is :missing { :waiting } else { :failing("{e.reason}") }
-    return
+pub type Source = log(Follower) | demo(Game)
+
+// Call this in each pass of the view.
+pub fn Source.keep_reading(edit self, edit state: App) {
+  if ui.every("read", if state.status is :catching_up { 1ms } else { poll_interval }) {
+    state.status = match edit self {
+      :log(log) => read_log(edit log, edit state.monitor)
+      :demo(game) => play_demo(edit game, edit state.monitor)
+    }
+  }
+}
+
+fn read_log(edit log: Follower, edit watcher: Monitor) -> Status {
+  progress = log.poll(edit watcher) catch e {
+    return if e.reason is :missing { :waiting } else { :failing("{e.reason}") }
   }
 
-  state.status = if progress is :behind { :catching_up } else { :following }
+  if progress is :behind { :catching_up } else { :following }
+}
+
+fn play_demo(edit game: Game, edit watcher: Monitor) -> Status {
+  while game.now < (demo_head_start + ui.elapsed()).micros() {
+    for line in game.play_frame().lines() { watcher.add_line(line) }
+  }
+
+  :following
 }
