@@ -7,7 +7,7 @@ import ./median { median }
 // About two seconds of play: long enough to be steady, and short enough to follow a growing camp.
 pub const window = 120
 
-pub type Percent = Size where it >= 1
+pub type Percent = Int where it >= 1
 
 pub const default_percent = 50
 pub const default_extra = 4ms

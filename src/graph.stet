@@ -25,9 +25,10 @@ pub fn style(cause: CauseId) -> Style { Style { color: cause_colors[cause % caus
 
 pub fn draw(edit canvas: tui.Frame, bars: [Bar], usual: Micros?, selected: CauseId?) {
   height = canvas.rows - 1
-  top = top_of(bars, usual)
   if height < 1 { return }
 
+  // Each row stands for an even number of milliseconds, which keeps the labels round.
+  top = top_of(bars, usual).round_up(height * 2000)
   for row in 0..height {
     label = if row % 2 == 0 { wording.span(top * 1us * (height - row) / height) + "┤" } else { "│" }
     canvas.put(0, row, label.pad_start(axis_width), muted)
@@ -52,7 +53,7 @@ fn top_of(bars: [Bar], usual: Micros?) -> Int {
     longest
   }
 
-  max(top, 1).round_up(10_000)
+  max(top, 1)
 }
 
 fn draw_bar(edit canvas: tui.Frame, column: Int, bar: Bar, top: Int) {

@@ -15,7 +15,7 @@ test "stutters and broken frames are marked below their bars" {
 
 test "a huge stutter is cut off, so that the other frames still show" {
   expect picture([ordinary, Bar { longest: Micros.largest(), cause: 99 }], 10_000)
-    == [" 60.0 ms┤ ▲", "        │ █", " 30.0 ms┤ █", "        │██", "          *"]
+    == [" 64.0 ms┤ ▲", "        │ █", " 32.0 ms┤ █", "        │██", "          *"]
 }
 
 test "any bars can be drawn at any size" (bars: List<Bar>, usual: Micros?, columns: u8, rows: u8) {

@@ -4,7 +4,7 @@ import ./stutter { Stutter }
 import ./wording
 
 // Deeper rows show their depth as a number, so that their names stay in sight.
-const max_indent = 12
+const max_indent = 8
 
 pub table Column | title: Str {
   work           | "Work"

@@ -20,5 +20,5 @@ test "the top rows lead to the work that's blamed" {
 
 test "deep work stays in sight" {
   found = stutter_of(frame_of([("Visit/".repeat(499) + "Leaf", 30)]), [("AI", 1)])
-  expect lines(found)[500] == " ".repeat(24) + "[500] Leaf ◀|1|30.0|30.0|0.0|+30.0"
+  expect lines(found)[500] == " ".repeat(16) + "[500] Leaf ◀|1|30.0|30.0|0.0|+30.0"
 }

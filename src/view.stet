@@ -27,7 +27,11 @@ const cause_columns = [
 
 const tree_columns = tree.Column.all.map(column => match column {
   :work => ui.TableColumn { title: column.title }
-  else => ui.TableColumn { title: column.title, width: :fit, align: :right }
+  else => ui.TableColumn {
+    title: column.title,
+    width: :fixed(max(column.title.size, 7)),
+    align: :right,
+  }
 })
 
 // This runs again after every key or timer, so it changes the state only inside a handler.
