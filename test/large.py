@@ -1,0 +1,77 @@
+#!/usr/bin/env python3
+"""Runs large and odd logs through the built program, $PROGRAM, and checks the report it saves.
+
+An argument multiplies the length of the long playtest.
+"""
+import fcntl
+import os
+import pty
+import select
+import struct
+import subprocess
+import sys
+import termios
+import time
+from pathlib import Path
+
+
+def frame(names, cost, nested=False, area="camp"):
+    """Returns a frame in which the last name takes `cost` microseconds, and the others none."""
+    *others, last = names
+    if nested:
+        before = "".join(f"0 start {name}\n" for name in others)
+        after = "".join(f"{cost} end {name}\n" for name in reversed(others))
+    else:
+        before, after = "".join(f"0 start {name}\n0 end {name}\n" for name in others), ""
+    return f"0 frame {area}\n{before}0 start {last}\n{cost} end {last}\n{after}{cost} drawn\n"
+
+
+def wait_for(keyboard, text):
+    seen, deadline = b"", time.monotonic() + 120
+    while text not in seen:
+        assert time.monotonic() < deadline, f"it didn't show {text}"
+        if select.select([keyboard], [], [], 1)[0]:
+            seen = seen[-100:] + os.read(keyboard, 65536)
+
+
+def check(name, pieces, expected):
+    log = Path(f"{name}.log")
+    with log.open("w") as file:
+        file.writelines(pieces)
+        file.write(frame(["Done"], 1, area="THE-END"))
+
+    keyboard, terminal = pty.openpty()
+    fcntl.ioctl(terminal, termios.TIOCSWINSZ, struct.pack("4H", 24, 80, 0, 0))
+    started = time.monotonic()
+    command = [os.environ["PROGRAM"], log, "--reports", name]
+    program = subprocess.Popen(command, stdin=terminal, stdout=terminal)
+    os.close(terminal)
+    try:
+        wait_for(keyboard, b"THE-END")
+        read = time.monotonic()
+        os.write(keyboard, b"s")
+        wait_for(keyboard, b"Saved")
+        print(f"{name}: read in {read - started:.2f} s, saved in {time.monotonic() - read:.2f} s")
+    finally:
+        program.kill()
+        program.wait()
+        os.close(keyboard)
+        log.unlink()
+
+    [report] = Path(name).iterdir()
+    assert expected in report.read_text(encoding="utf-8"), name
+
+
+# Five minutes at 60 frames a second, with 100 jobs in each frame.
+hitches = 100 * int(sys.argv[1] if len(sys.argv) > 1 else 1)
+jobs = [f"Job {number}" for number in range(100)]
+three_seconds = frame(jobs, 16000) * 179 + frame(jobs, 50000)
+check("long", [three_seconds] * hitches, f"{hitches:,} stutters in camp")
+
+jobs = [f"Job {number}" for number in range(20000)]
+for name, nested in [("wide", False), ("deep", True)]:
+    check(name, [frame(jobs, 16000, nested)] * 120 + [frame(jobs, 50000, nested)], "Job 19999 ◀")
+
+calm = frame(["Render"], 16000) * 2
+check("causes", (calm + frame([job], 50000 + at) for at, job in enumerate(jobs)), "Job 19999 ◀")
+check("junk", [calm * 20, "x" * 50_000_000 + "\n", frame(["Save"], 50000)], "Save ◀")
