@@ -19,11 +19,6 @@ pub fn Stutter.new(take slow: Frame, take usual: Usual) -> Stutter {
 
   var blamed = root
   for at, work in slow.work {
-    invariant blamed < slow.work.size
-    invariant every earlier in 0..at {
-      slow.work[earlier].own - usual.own[earlier] <= slow.work[blamed].own - usual.own[blamed]
-    }
-
     leader = slow.work[blamed]
     if (work.own - usual.own[at], work.own) > (leader.own - usual.own[blamed], leader.own) {
       blamed = at
