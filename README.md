@@ -65,7 +65,7 @@ Each begins with the time, in whole microseconds. `frame` begins a frame and nam
 
 ## What's proved
 - Each moment of a frame is charged to the innermost running work and to nothing else, so the own times add up to exactly the frame's time. Merging repeated calls, and the totals that include children, are tested against a model.
-- No work's own time grew more than that of the work that's blamed. If anything grew, work that didn't is never blamed.
+- No work's own time grew more than that of the work that's blamed. If any work's own time grew, work that didn't grow is never blamed.
 - An end is accepted only if it matches the latest open start, a frame can't finish with a start still open, and a frame that's marked broken changes no baseline or cause. Marking a frame once one of its lines is refused is only tested.
 - A frame is compared only with frames from its own area, and the median really is a middle value. Picking out the ordinary frames, and matching their work by its path, are only tested.
 - A cause drops a stutter only when its list is full of others that are at least as long. Grouping by cause is only tested.

@@ -71,6 +71,11 @@ pub type OpenFrame {
 }
   claim @work.size > 0
   claim @work.sum(each => each.own) == @now - @heading.start
+  claim every at, parent in @work {
+    every name, child in parent.children {
+      at < child < @work.size and @work[child].name == name and @work[child].parent == at
+    }
+  }
 
 pub fn OpenFrame.new(take heading: Heading) -> OpenFrame {
   claim result.running.is_empty() and result.now == heading.start
@@ -102,6 +107,13 @@ pub fn OpenFrame.start(edit self, time: Micros, name: Str) {
   claim if succeeds { @now == time and charges_innermost(old self, time, @work) }
   claim if succeeds {
     @running == old @running + [Running { name, position: @innermost() }]
+  }
+
+  // From here on, time goes to a child that has this name, and no longer to its parent.
+  claim if succeeds {
+    @innermost() != (old self).innermost()
+      and @work[@innermost()].name == name
+      and @work[@innermost()].parent == (old self).innermost()
   }
 
   @advance(time)
