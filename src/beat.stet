@@ -9,29 +9,36 @@ const max_hitches = 32
 const min_gaps_on_beat = 4
 
 // Stutters in consecutive frames, which a player feels as one.
-type Hitch { start: Micros, last_frame: Size }
+type Hitch { start: Micros, first_frame: Size, last_frame: Size }
 
-pub type Rhythm { hitches: List<Hitch> = [] }  // In the order of their frames.
+// The hitches are in the order of their frames. Old ones are kept, since they're among the latest
+// again if frames that are judged late join the newer ones together.
+pub type Rhythm { hitches: List<Hitch> = [] }
 
 pub fn Rhythm.new() -> Rhythm { Rhythm {} }
 
 // An area's first frames are judged late, so stutters may come out of order.
 pub fn Rhythm.add(edit self, frame_number: Size, start: Micros) {
   at = @hitches.partition_point(hitch => hitch.last_frame < frame_number)
+  var last_frame = frame_number
+  if @hitches.get(at)?.first_frame == frame_number + 1 {
+    last_frame = @hitches.remove(at).last_frame
+  }
+
   if edit @hitches.get(at - 1) is some(previous) and previous.last_frame + 1 == frame_number {
-    previous.last_frame = frame_number
+    previous.last_frame = last_frame
   } else {
-    @hitches.insert(at, Hitch { start, last_frame: frame_number })
-    if @hitches.size > max_hitches { @hitches.remove(0) }
+    @hitches.insert(at, Hitch { start, first_frame: frame_number, last_frame })
   }
 }
 
 // Returns the median gap between hitches, if at least three quarters of the gaps keep that beat.
 pub fn Rhythm.beat(self) -> Micros? {
+  latest = @hitches.last_items(max_hitches)
   var gaps = List<Micros>()
-  for at in 1..@hitches.size {
+  for at in 1..latest.size {
     // The clock goes back when the game is restarted, and then the real gap isn't known.
-    gap = @hitches[at].start - @hitches[at - 1].start
+    gap = latest[at].start - latest[at - 1].start
     if gap > 0 { gaps.push(gap) }
   }
 

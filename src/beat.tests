@@ -43,6 +43,26 @@ test "stutters can be added out of order" {
   expect rhythm.beat() == 1_000_000
 }
 
+test "slow frames in a row are one hitch, in whatever order they're judged" {
+  order = each([0, 1, 2], [0, 2, 1], [1, 0, 2], [1, 2, 0], [2, 0, 1], [2, 1, 0])
+  var rhythm = Rhythm.new()
+  for at in order {
+    for turn in 0..5 { rhythm.add(turn * 200 + at, turn * 4_000_000 + at * 40_000) }
+  }
+
+  expect rhythm.beat() == 4_000_000
+}
+
+test "older hitches count again when late frames join the newer ones into one" {
+  var rhythm = Rhythm.new()
+  for turn in 0..4 { rhythm.add(turn * 200, turn * 4_000_000) }
+  for first in [0, 1] {
+    for at in first..80 by 2 { rhythm.add(800 + at, 16_000_000 + at * 40_000) }
+  }
+
+  expect rhythm.beat() == 4_000_000
+}
+
 test "an old beat gives way to a new one" {
   earlier = List.filled_by(200, at => at * 700)
   expect beat_of(earlier + List.filled_by(32, at => 200_000 + at * 5000)) == 5000

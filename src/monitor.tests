@@ -90,3 +90,15 @@ test "the timeline marks broken frames, and stutters that were judged late" {
   expect bars[0].has_broken and bars[1].longest == 200_000
   expect bars[1].cause == 0 and bars.count(bar => bar.cause is not none) == 1
 }
+
+test "a hitch that begins in an area that's still being learned keeps its beat" {
+  var log = Playtest {}
+  for _ in 0..6 {
+    log.draw(85, [("AI", 10)], "camp")
+    log.draw(5, [("AI", 10)], "tent")
+    log.draw(1, [("Load", 50)], "tent")
+    log.draw(1, [("Load", 50)], "camp")
+  }
+
+  expect watch(log).causes[0].rhythm.beat() == 1_000_000
+}
