@@ -1,0 +1,103 @@
+// A slow, plain model of the monitor, written from the rules in NOTES.md. It looks at a whole
+// playtest at once, and shares no code or constant with the program.
+
+// A frame as the game meant it, so the model reads no log. `own` has the own time of each path, in
+// the order in which they first ran, beginning with "" for the frame itself.
+pub data Played { number: Int, area: Text, start: Int, own: Map<Text, Int>, is_whole: Bool }
+
+pub fn Played.duration(self) -> Int { @own.values().sum() }
+
+pub data Example {
+  number: Int,
+  area: Text,
+  start: Int,
+  duration: Int,
+  usual_duration: Int,
+  ordinary_frames: Int,
+  costs: List<Cost>,
+  blamed: Text,
+}
+
+pub data Cost { path: Text, own: Int, usual: Int }
+
+pub data Finding {
+  path: Text,
+  count: Int,
+  lost: Int,
+  areas: Set<Text>,
+  worst: List<Example>,
+  beat: Int?,
+}
+
+fn middle(values: [Int]) -> Int { values.sorted()[(values.size - 1) / 2] }
+
+// Returns every stutter, in the order in which they're found.
+pub fn stutters(playtest: [Played], percent: Int, extra: Int) -> List<Example> {
+  var found = List<Example>(), by_area = Map<Text, List<Played>>()
+  for latest in playtest.filter(each => each.is_whole) {
+    edit here = by_area.get_or_insert(latest.area, [])
+    here.push(latest)
+    if here.size < 30 { continue }
+
+    recent = here.last_items(120)
+    usual = middle(recent.map(each => each.duration()))
+    too_long = usual + max(max(extra, 1), (usual * percent).ceil_div(100))
+    for due in here.last_items(if here.size == 30 { 30 } else { 1 }) {
+      if due.duration() >= too_long {
+        found.push(compare(due, usual, recent.filter(each => each.duration() < too_long)))
+      }
+    }
+  }
+
+  found
+}
+
+fn compare(slow: Played, usual_duration: Int, ordinary: [Played]) -> Example {
+  costs = slow.own.map((path, own) => {
+    Cost { path, own, usual: middle(ordinary.map(each => each.own.get(path) else 0)) }
+  })
+
+  Example {
+    number: slow.number,
+    area: slow.area,
+    start: slow.start,
+    duration: slow.duration(),
+    usual_duration,
+    ordinary_frames: ordinary.size,
+    blamed: costs.sorted_by(cost => (cost.usual - cost.own, -cost.own))[0].path,
+    costs,
+  }
+}
+
+pub fn findings(all: [Example]) -> List<Finding> {
+  Set.of(all.map(each => each.blamed)).keys().map(path => {
+    blamed = all.filter(each => each.blamed == path)
+    Finding {
+      path,
+      count: blamed.size,
+      lost: blamed.sum(each => each.duration - each.usual_duration),
+      areas: Set.of(blamed.map(each => each.area)),
+      worst: blamed.sorted_by(each => -each.duration).first_items(10),
+      beat: beat(hitch_starts(blamed).last_items(32)),
+    }
+  })
+}
+
+// A hitch begins at each of a cause's stutters that doesn't come straight after another.
+pub fn hitch_starts(blamed: [Example]) -> List<Int> {
+  numbers = Set.of(blamed.map(each => each.number))
+  firsts = blamed.filter(each => not numbers.has(each.number - 1))
+  firsts.sorted_by(each => each.number).map(each => each.start)
+}
+
+fn beat(starts: [Int]) -> Int? {
+  gaps = List.filled_by(starts.size - 1, at => starts[at + 1] - starts[at]).filter(gap => gap > 0)
+  if gaps.is_empty() { return none }
+
+  period = middle(gaps)
+  regular = gaps.count(gap => {
+    [(9, 11), (19, 21), (29, 31)].any(((low, high)) => low * period <= gap * 10 <= high * period)
+  })
+
+  if regular >= 4 and regular >= 3 * (gaps.size - regular) { period } else { none }
+}

@@ -1,0 +1,178 @@
+// Compares the whole monitor with the plain model, on logs of made-up playtests.
+import random
+import ./baseline { Threshold }
+import ./model { Cost, Example, Finding, Played }
+import ./monitor { Monitor }
+import ./samples { Playtest }
+import ./stutter { Stutter }
+
+const areas = ["camp", "forest", "cave"]
+
+// One name is used at several paths, and inside itself. "" is time that no work covers.
+const paths = ["", "/AI", "/AI/Sort", "/AI/AI", "/Render/Sort", "/Sort"]
+
+type Damage =
+  | lost_frame_line
+  | lost_drawn_line
+  | lost_start
+  | lost_end
+  | crossed_ends
+  | time_goes_back
+  | unreadable_line
+
+// A game that writes a log, and remembers what it meant by it.
+type Game { rng: random.Rng, log: Playtest = Playtest {}, played: List<Played> = [] }
+
+// Plays a stretch in which one piece of work hitches every so many frames.
+fn Game.play_scene(edit self) {
+  home = @rng.below(2)
+  culprit = paths[@rng.below(paths.size)]
+  period = 2 + @rng.below(6)
+  hitch_frames = [1, 1, 2, 3][@rng.below(4)]
+  away_odds = [2, 6, 50][@rng.below(3)]
+  if @rng.below(4) == 0 { @log.now = 0 }  // The game restarts.
+
+  for at in 0..20 + @rng.below(160) {
+    area = if @rng.below(away_odds) == 0 { @rng.below(areas.size) } else { home }
+    var costs = @ordinary_costs(area)
+    if at % period < hitch_frames { costs.push((culprit, 8 + @rng.below(30))) }
+    @rng.shuffle(edit costs)
+    @draw(areas[area], costs, Damage.all.get(@rng.below(100)))
+  }
+}
+
+// Whole milliseconds make ties common, and frames that are exactly at the threshold.
+fn Game.ordinary_costs(edit self, area: Int) -> List<(Text, Int)> {
+  var costs = List<(Text, Int)>()
+  for path in paths {
+    if @rng.below(4) > 0 { costs.push((path, 1 + area + @rng.below(2))) }
+  }
+
+  costs
+}
+
+fn Game.draw(edit self, area: Str, costs: [(Text, Int)], damage: Damage?) {
+  // Frames begin at nearly even times, so that hitches can keep a beat.
+  @log.now = (@log.now + 1).round_up(100_000) + @rng.below(4) * 10_000
+  start = @log.now
+  var own = Map<Text, Int>()
+  own[""] = 0
+  if damage != :lost_frame_line { @log.log("frame {area}") }
+  for (path, ms) in costs { @run(path, ms, edit own) }
+
+  match damage {
+    some(:lost_start) => @log.log("end AI")
+    some(:lost_end) => @log.log("start AI")
+    some(:crossed_ends) => for words in ["start a", "start b", "end a", "end b"] { @log.log(words) }
+    some(:time_goes_back) => @log.text.add("{@log.now} start a\n{@log.now - 1} end a\n")
+    some(:unreadable_line) => @log.log("sta")
+    some(:lost_frame_line | :lost_drawn_line) | none => {}
+  }
+
+  if damage != :lost_drawn_line { @log.log("drawn") }
+  @played.push(Played { number: @played.size + 1, area, start, own, is_whole: damage is none })
+
+  // Only the next `frame` line shows that this frame was never drawn.
+  if damage == :lost_drawn_line { @draw(area, costs, none) }
+}
+
+fn Game.run(edit self, path: Str, ms: Int, edit own: Map<Text, Int>) {
+  names = path.split('/').list()
+  var reached = ""
+  for name in names[1..] {
+    @log.log("start {name}")
+    reached.add("/{name}")
+    _ = own.get_or_insert(reached, 0)
+  }
+
+  @log.now += ms * 1000
+  own[path] += ms * 1000
+  for _, name in reverse names[1..] { @log.log("end {name}") }
+}
+
+fn spelled(names: [Text]) -> Text { names.map(name => "/{name}").join("") }
+
+fn example_of(found: Stutter) -> Example {
+  Example {
+    number: found.number(),
+    area: found.frame.heading.area,
+    start: found.frame.heading.start,
+    duration: found.frame.duration,
+    usual_duration: found.usual.duration,
+    ordinary_frames: found.usual.frame_count,
+    costs: List.filled_by(found.frame.work.size, at => Cost {
+      path: spelled(found.frame.path(at)),
+      own: found.frame.work[at].own,
+      usual: found.usual.own[at],
+    }),
+    blamed: spelled(found.blamed_path()),
+  }
+}
+
+fn findings_of(watcher: Monitor) -> List<Finding> {
+  watcher.causes.map(cause => Finding {
+    path: spelled(cause.path),
+    count: cause.count,
+    lost: cause.lost.micros(),
+    areas: cause.areas,
+    worst: cause.worst.examples.map(example_of),
+    beat: cause.rhythm.beat().map(period => Int(period)),
+  })
+}
+
+// Returns the stutters that the monitor and the model agree on.
+fn check_playtest(seed: u64, percent: Int, extra: Duration) -> List<Example> {
+  var game = Game { rng: random.new(seed) }, watcher = Monitor.new(Threshold { percent, extra })
+  for _ in 0..=game.rng.below(5) { game.play_scene() }
+  game.log.send_to(edit watcher)
+
+  stutters = model.stutters(game.played, percent, extra.micros())
+  (found, expected) = (findings_of(watcher), model.findings(stutters))
+  expect found.map(cause => cause.path) == expected.map(cause => cause.path)
+  for id, cause in found { expect cause == expected[id] }
+  expect watcher.stutter_count() == stutters.size
+
+  broken = game.played.filter(each => not each.is_whole).map(each => each.number)
+  expect watcher.broken_count == broken.size
+  expect watcher.latest_broken.map(each => Int(each.number)) == broken.last_items(100).reversed()
+
+  // The graph shows the verdict on every frame, and not just on the worst.
+  blamed = Map.of(stutters, each => (each.number, each.blamed))
+  bars = watcher.timeline.bars(game.played.size + 1, 1, none)
+  expect bars.size == game.played.size
+  for at, each in game.played {
+    expect bars[at].has_broken == not each.is_whole
+    expect bars[at].longest == if each.is_whole { each.duration() } else { 0 }
+    expect bars[at].cause.map(id => found[id].path) == blamed.get(each.number)
+  }
+
+  stutters
+}
+
+test "the monitor agrees with the model" (seed: u64, percent: u8, extra_ms: u8) {
+  _ = check_playtest(seed, 1 + Int(percent) % 150, Int(extra_ms) % 16 * 1ms)
+}
+
+test "the made-up playtests reach the hard cases" {
+  var reached = Set<Text>()
+  for seed in 0..8 {
+    stutters = check_playtest(u64(seed), 50, 4ms)
+    for cause in model.findings(stutters) {
+      blamed = stutters.filter(each => each.blamed == cause.path)
+      hitches = model.hitch_starts(blamed).size
+      if hitches > 5 {
+        reached.add(if cause.beat is none { "no beat" } else { "a beat" })
+      }
+
+      if hitches > 32 { reached.add("old hitches") }
+      if hitches < cause.count { reached.add("a long hitch") }
+      if cause.areas.size == 3 { reached.add("every area") }
+      for at, late in blamed {
+        if blamed[..at].any(each => each.number == late.number + 1) { reached.add("a late join") }
+      }
+    }
+  }
+
+  expect reached.keys().sorted()
+    == ["a beat", "a late join", "a long hitch", "every area", "no beat", "old hitches"]
+}
