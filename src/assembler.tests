@@ -52,6 +52,59 @@ table Piece | words: Str {
   junk      | "?"
 }
 
+// Whether the lines between a `frame` and a `drawn` vanish when matching pairs are struck out.
+fn is_balanced(inside: [Piece]) -> Bool {
+  for at in 1..inside.size {
+    if (inside[at - 1], inside[at]) is (:start_a, :end_a) | (:start_b, :end_b) {
+      return is_balanced(inside[..at - 1] + inside[at + 1..])
+    }
+  }
+
+  inside.is_empty()
+}
+
+// Expects a whole frame at just those lines that end one, going by the lines before them.
+fn check_whole_frames(pieces: [Piece], times: [Int]) {
+  var assembler = Assembler.new()
+  for at, piece in pieces {
+    outcome = assembler.add(event.parse("{times[at]} {piece.words}"))
+    if piece is :drawn
+        and pieces[..at].find_last_where(each => each is :begin) is some(first)
+        and is_balanced(pieces[first + 1..at])
+        and times[first..at + 1].is_sorted() {
+      expect outcome is some(:whole(whole))
+        and whole.heading.line_number == first + 1
+        and whole.duration == times[at] - times[first]
+    } else {
+      expect outcome is not some(:whole(_))
+    }
+  }
+}
+
+test "in every log of six lines, just the balanced frames come out whole" {
+  kinds = Piece.all.size
+  for code in 0..kinds.pow(6) {
+    pieces = List.filled_by(6, at => Piece.all[code / kinds.pow(at) % kinds])
+    check_whole_frames(pieces, [1, 2, 2, 4, 8, 16])
+  }
+}
+
+type Slip = lose(u8) | add(u8, Piece) | rewind(u8)
+
+test "in a log with a few slips, just the unharmed frames come out whole" (slips: [Slip; 3]) {
+  nested: List<Piece> = [:begin, :start_a, :start_b, :end_b, :start_a, :end_a, :end_a, :drawn]
+  var lines = List.filled_by(3 * nested.size, at => (nested[at % nested.size], 10 + at))
+  for slip in slips {
+    match slip {
+      :lose(at) => _ = lines.remove(at % lines.size)
+      :add(at, piece) => lines.insert(at % lines.size, (piece, lines[at % lines.size].1))
+      :rewind(at) => lines[at % lines.size].1 -= 2
+    }
+  }
+
+  check_whole_frames(lines.map(line => line.0), lines.map(line => line.1))
+}
+
 test "every frame comes out exactly once, in order" (pieces: List<Piece>) {
   var assembler = Assembler.new()
   log = pieces.map(piece => "1 {piece.words};").join("") + good_frame

@@ -65,9 +65,9 @@ pub data Running { name: Text, position: Size }
 // A frame whose lines are still arriving. After a flaw, it's of no more use.
 pub type OpenFrame {
   pub readonly heading: Heading,
-  now: Micros,
-  work: List<Work>,
-  running: List<Running> = [],  // The innermost is last.
+  pub readonly now: Micros,
+  pub readonly work: List<Work>,
+  pub readonly running: List<Running> = [],  // The innermost is last.
 }
   claim @work.size > 0
   claim @work.sum(each => each.own) == @now - @heading.start
@@ -89,7 +89,7 @@ spec fn own_time(work: [Work], at: Int) -> Int { work.get(at)?.own else 0 }
 
 // Whether all the time from `before` until `time` went to the innermost running work, and none to
 // its parents or to anything else.
-spec fn charges_innermost(before: OpenFrame, time: Int, after: [Work]) -> Bool {
+pub spec fn charges_innermost(before: OpenFrame, time: Int, after: [Work]) -> Bool {
   every at in 0..after.size {
     after[at].own
       == own_time(before.work, at) + if at == before.innermost() { time - before.now } else { 0 }

@@ -1,5 +1,5 @@
 // Everything that has been learned from the log so far.
-import ./assembler { Assembler, Broken, Outcome }
+import ./assembler { Assembler, Broken, Outcome, fits }
 import ./baseline { Baseline, Threshold }
 import ./cause { Cause, CauseId }
 import ./event { Micros }
@@ -28,11 +28,26 @@ pub type Monitor {
 pub fn Monitor.new(threshold: Threshold = Threshold {}) -> Monitor { Monitor { threshold } }
 
 pub fn Monitor.add_line(edit self, line: [u8]) {
+  spec open = (old @assembler).open_frame()
+
+  // A line that doesn't fit in its frame has that frame counted as broken.
+  claim if open is some(current) {
+    @broken_count == old @broken_count + if fits(current, event.parse(line)) { 0 } else { 1 }
+  }
+
+  // Only the last line of a whole frame can change a baseline or a cause.
+  claim (identical(@baselines, old @baselines) and identical(@causes, old @causes))
+    or (open is some(current)
+      and event.parse(line) is :event(_, :drawn)
+      and fits(current, event.parse(line)))
+
   if @assembler.add(event.parse(line)) is some(outcome) { @add_outcome(outcome) }
 }
 
 // Call this when the log starts again from its first line. What was found so far is kept.
 pub fn Monitor.restart_log(edit self) {
+  claim identical(@baselines, old @baselines) and identical(@causes, old @causes)
+
   if @assembler.restart() is some(outcome) { @add_outcome(outcome) }
 }
 
