@@ -15,6 +15,19 @@ pub data Work {
   own: Micros = 0,
 }
 
+// Only the root has no parent, and parents and children agree about each other.
+pub spec fn is_tree(work: [Work]) -> Bool {
+  every at, each in work {
+    (every name, child in each.children {
+      at < child < work.size and work[child].name == name and work[child].parent == at
+    })
+      and match each.parent {
+        none => at == root
+        some(parent) => parent < at and work[parent].children.get(each.name) == at
+      }
+  }
+}
+
 // Which frame this is, and where and when it began.
 pub data Heading { number: Size, area: Text, start: Micros, line_number: Size }
 
@@ -33,7 +46,7 @@ pub type Frame {
   pub readonly duration: Micros,
   pub readonly work: List<Work>,
 }
-  claim @work.size > 0
+  claim @work.size > 0 and is_tree(@work)
 
   // No time is charged twice, and none goes missing.
   claim @work.sum(each => each.own) == @duration
@@ -48,10 +61,33 @@ pub fn Frame.totals(self) -> List<Micros> {
   totals
 }
 
-// Returns the names that lead from the root to this piece of work. The root's path is empty.
+// The names that lead from the root to this piece of work. The root's path is empty.
+pub spec fn Frame.path_to(self, at: Int) -> [Text] {
+  decreases at
+
+  each = @work.get(at) else return []
+  if each.parent is some(parent) { @path_to(parent) + [each.name] } else { [] }
+}
+
+// A path names one piece of work, so all of its runs in a frame are charged to the same place.
+pub proof fn paths_are_distinct(of: Frame, a: Size, b: Size) {
+  require a < of.work.size and b < of.work.size
+  decreases a
+
+  claim if of.path_to(a) == of.path_to(b) { a == b }
+
+  if (of.work[a].parent, of.work[b].parent) is (some(above_a), some(above_b)) {
+    paths_are_distinct(of, above_a, above_b)
+  }
+}
+
 pub fn Frame.path(self, position: Size) -> List<Text> {
+  claim result == @path_to(position)
+
   var names = List<Text>(), at = position
   while @work[at].parent is some(parent) {
+    invariant @path_to(at) + names.reversed() == @path_to(position)
+
     names.push(@work[at].name)
     at = parent
   }
@@ -69,13 +105,8 @@ pub type OpenFrame {
   pub readonly work: List<Work>,
   pub readonly running: List<Running> = [],  // The innermost is last.
 }
-  claim @work.size > 0
+  claim @work.size > 0 and is_tree(@work)
   claim @work.sum(each => each.own) == @now - @heading.start
-  claim every at, parent in @work {
-    every name, child in parent.children {
-      at < child < @work.size and @work[child].name == name and @work[child].parent == at
-    }
-  }
 
 pub fn OpenFrame.new(take heading: Heading) -> OpenFrame {
   claim result.running.is_empty() and result.now == heading.start
