@@ -15,11 +15,38 @@ pub const default_extra = 4ms
 // How much longer than usual a frame has to take to be a stutter. It has to pass both marks.
 pub data Threshold { percent: Percent = default_percent, extra: Duration = default_extra }
 
+pub spec fn Threshold.is_passed(self, duration: Int, usual: Int) -> Bool {
+  duration > usual
+    and duration >= usual + @extra.micros()
+    and duration * 100 >= usual * (100 + @percent)
+}
+
 pub fn Threshold.is_stutter(self, duration: Micros, usual: Micros) -> Bool {
+  claim result == @is_passed(duration, usual)
   claim if result { duration > usual }
 
   excess = duration - usual
   excess > 0 and excess >= @extra.micros() and i128(excess) * 100 >= i128(usual) * @percent
+}
+
+// A frame never passes for ordinary while a quicker one is called a stutter.
+pub proof fn slower_is_never_excused(
+  threshold: Threshold,
+  slow: Micros,
+  slower: Micros,
+  usual: Micros,
+) {
+  require slow <= slower
+
+  claim if threshold.is_stutter(slow, usual) { threshold.is_stutter(slower, usual) }
+}
+
+// At up to 240 frames a second, the defaults catch a dropped frame, and let 2 ms of jitter pass.
+pub proof fn defaults_catch_a_dropped_frame(duration: Micros, usual: Micros) {
+  require usual * 240 >= 1_000_000
+
+  claim if duration >= 2 * usual { Threshold {}.is_stutter(duration, usual) }
+  claim if duration <= usual + 2000 { not Threshold {}.is_stutter(duration, usual) }
 }
 
 // What one frame would have cost if it were ordinary.
