@@ -2,7 +2,9 @@
 // median, which a few stutters hardly move.
 import ./event { Micros }
 import ./frame { Frame, root }
-import ./median { median }
+import ./median { median, middle_of }
+
+part proofs/baseline
 
 // About two seconds of play: long enough to be steady, and short enough to follow a growing camp.
 pub const window = 120
@@ -56,7 +58,34 @@ pub data Usual {
   frame_count: Size,  // How many ordinary frames those come from.
 }
 
+pub spec fn median_duration(frames: [Frame]) -> Micros {
+  middle_of(frames.map(each => each.duration))
+}
+
+pub spec fn ordinary_frames(frames: [Frame], threshold: Threshold) -> [Frame] {
+  frames.filter(each => not threshold.is_passed(each.duration, median_duration(frames)))
+}
+
+// Whether these are the median own times, among the ordinary ones of `frames`, of the work that has
+// the same paths as that of `subject`.
+pub spec fn Usual.is_drawn_from(
+  self,
+  frames: [Frame],
+  subject: Frame,
+  threshold: Threshold,
+) -> Bool {
+  ordinary = ordinary_frames(frames, threshold)
+  @duration == median_duration(frames)
+    and @frame_count == ordinary.size
+    and @frame_count > 0
+    and @own.size == subject.work.size
+    and every at, cost in @own {
+      cost == middle_of(ordinary.map(each => each.own_time_of(subject.path_to(at))))
+    }
+}
+
 pub type Baseline { pub readonly area: Text, pub readonly frames: Deque<Frame> = Deque() }
+  claim @frames.size <= 120
   claim every each in @frames { each.heading.area == @area }
 
 pub fn Baseline.new(area: Str) -> Baseline { Baseline { area } }
@@ -66,12 +95,16 @@ pub fn Baseline.new(area: Str) -> Baseline { Baseline { area } }
 pub fn Baseline.add(edit self, take latest: Frame) {
   proved require latest.heading.area == @area
 
+  claim identical(@frames.items(), ((old @frames).items() + [old latest]).last_items(120))
+
   if @frames.size == window { @frames.pop_front() }
   @frames.push_back(latest)
 }
 
 pub fn Baseline.usual_duration(self) -> Micros {
   require not @frames.is_empty()
+
+  claim result == median_duration(@frames.items())
 
   median(@frames.map(each => each.duration))
 }
@@ -80,27 +113,67 @@ pub fn Baseline.usual_for(self, subject: Frame, threshold: Threshold) -> Usual {
   require not @frames.is_empty()
   proved require subject.heading.area == @area
 
+  claim result.is_drawn_from(@frames.items(), subject, threshold)
+
+  // What's usual never rests on a few odd frames.
+  claim result.frame_count * 2 >= @frames.size
+
   // The median frame is no stutter, so at least one frame is ordinary.
   duration = @usual_duration()
   var samples = List<List<Micros>>()
-  for each in @frames {
+  for done, each in @frames {
+    spec ordinary =
+      @frames.items()[..done].filter(other => not threshold.is_passed(other.duration, duration))
+
+    invariant samples.size == ordinary.size
+    invariant every row, sample in samples { are_own_times(sample, subject, ordinary[row]) }
+
     if not threshold.is_stutter(each.duration, duration) { samples.push(own_times(subject, each)) }
+  }
+
+  spec ordinary = ordinary_frames(@frames.items(), threshold)
+  proof most_frames_are_ordinary(@frames.items(), threshold)
+  prove samples.size == ordinary.size
+  prove every row, sample in samples { are_own_times(sample, subject, ordinary[row]) }
+  prove every at in 0..subject.work.size {
+    samples.map(sample => sample[at]) == ordinary.map(each => each.own_time_of(subject.path_to(at)))
   }
 
   own = List.filled_by(subject.work.size, at => median(samples.map(sample => sample[at])))
   Usual { duration, own, frame_count: samples.size }
 }
 
+spec fn are_own_times(times: [Micros], subject: Frame, other: Frame) -> Bool {
+  times.size == subject.work.size
+    and every at, own in times { own == other.own_time_of(subject.path_to(at)) }
+}
+
 // Returns the own time, in `other`, of each piece of work in `subject`. Work is matched by its
 // whole path, and costs nothing in a frame where it didn't run.
 fn own_times(subject: Frame, other: Frame) -> List<Micros> {
+  claim are_own_times(result, subject, other)
+
   var matches = List<Size?>()
-  for work in subject.work {
+  for done, work in subject.work {
+    invariant matches.size == done
+    invariant every at, found in matches { is_position_of(subject.path_to(at), other, found) }
+
+    proof if work.parent is some(parent) {
+      child_is_found(subject.path_to(parent), other, matches[parent], work.name)
+    }
+
     matches.push(match work.parent {
       none => root
       some(parent) if matches[parent] is some(at) => other.work[at].children.get(work.name)
       else => none
     })
+  }
+
+  prove every at, found in matches {
+    other.own_time_of(subject.path_to(at))
+      == if found is some(same) { other.work[same].own } else { 0 }
+  } by {
+    own_time_is_found(subject.path_to(at), other, found)
   }
 
   matches.map(found => if found is some(at) { other.work[at].own } else { 0 })

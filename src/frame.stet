@@ -81,6 +81,12 @@ pub proof fn paths_are_distinct(of: Frame, a: Size, b: Size) {
   }
 }
 
+// Work that didn't run in this frame cost nothing.
+pub spec fn Frame.own_time_of(self, path: [Text]) -> Micros {
+  found = range_list(0, @work.size).find_where(at => @path_to(at) == path) else return 0
+  @work[found].own
+}
+
 pub fn Frame.path(self, position: Size) -> List<Text> {
   claim result == @path_to(position)
 

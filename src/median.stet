@@ -1,7 +1,10 @@
+pub spec fn middle_of(values: [Size]) -> Size { values.sorted().get((values.size - 1) / 2) else 0 }
+
 // Of an even number of values, this is the lower of the middle two.
 pub fn median(take values: List<Size>) -> Size {
   require not values.is_empty()
 
+  claim result == middle_of(old values)
   claim (old values).has(result)
   claim (old values).count(value => value < result) * 2 < old values.size
   claim (old values).count(value => value > result) * 2 <= old values.size
