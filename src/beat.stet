@@ -14,15 +14,39 @@ type Hitch { start: Micros, first_frame: Size, last_frame: Size }
 // The hitches are in the order of their frames. Old ones are kept, since they're among the latest
 // again if frames that are judged late join the newer ones together.
 pub type Rhythm { hitches: List<Hitch> = [] }
+  claim every hitch in @hitches { hitch.first_frame <= hitch.last_frame }
+
+  // Stutters in consecutive frames are never counted as two hitches.
+  claim every later in 0..@hitches.size {
+    every earlier in 0..later {
+      @hitches[earlier].last_frame + 1 < @hitches[later].first_frame
+    }
+  }
+
+pub spec fn Rhythm.covers(self, frame_number: Int) -> Bool {
+  any hitch in @hitches { hitch.first_frame <= frame_number <= hitch.last_frame }
+}
 
 pub fn Rhythm.new() -> Rhythm { Rhythm {} }
 
 // An area's first frames are judged late, so stutters may come out of order.
 pub fn Rhythm.add(edit self, frame_number: Size, start: Micros) {
+  claim every number: Size {
+    @covers(number) == (number == frame_number or (old self).covers(number))
+  }
+
+  // A hitch starts when its first frame does.
+  claim every hitch in @hitches {
+    (hitch.first_frame == frame_number and hitch.start == start) or any known in old @hitches {
+      known.first_frame == hitch.first_frame and known.start == hitch.start
+    }
+  }
+
   at = @hitches.partition_point(hitch => hitch.last_frame < frame_number)
   var last_frame = frame_number
-  if @hitches.get(at)?.first_frame == frame_number + 1 {
-    last_frame = @hitches.remove(at).last_frame
+  if @hitches.get(at)?.first_frame is some(next) {
+    if next <= frame_number { panic("no frame is judged twice") }
+    if next == frame_number + 1 { last_frame = @hitches.remove(at).last_frame }
   }
 
   if edit @hitches.get(at - 1) is some(previous) and previous.last_frame + 1 == frame_number {
