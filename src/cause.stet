@@ -25,6 +25,13 @@ spec fn Worst.accounts_for(self, found: Stutter) -> Bool {
 fn Worst.offer(edit self, take found: Stutter) {
   claim @accounts_for(old found)
   claim every earlier in old @examples { @accounts_for(earlier) }
+  claim every other: Stutter {
+    if (old self).accounts_for(other) { @accounts_for(other) }
+  }
+
+  claim every kept in @examples {
+    identical(kept, old found) or any earlier in old @examples { identical(kept, earlier) }
+  }
 
   at = @examples.find_where(kept => kept.frame.duration < found.frame.duration) else @examples.size
   @examples.insert(at, found)
@@ -41,30 +48,53 @@ pub type Cause {
   pub readonly areas: Set<Text>,
   pub readonly rhythm: Rhythm,
   pub readonly worst: Worst,
-}
 
-pub fn Cause.new(take first: Stutter) -> Cause {
-  var cause = Cause {
-    path: first.blamed_path(),
-    count: 0,
-    lost: 0s,
-    areas: Set(),
-    rhythm: Rhythm.new(),
-    worst: Worst.new(first),
+  // Every stutter that has been added. Only proofs keep these.
+  pub readonly stutters: ProofOnly<List<Stutter>>,
+}
+  claim every each in @stutters { each.is_blamed_on(@path) }
+  claim @count == @stutters.size
+
+  // A Duration stops at 2^60 microseconds.
+  claim @lost.micros()
+    == min(@stutters.sum(each => each.frame.duration - each.usual.duration), 1 << 60)
+
+  // The examples are its own stutters, and are the worst that it has ever had.
+  claim every kept in @worst.examples {
+    any each in @stutters { identical(each, kept) }
+  }
+  claim every each in @stutters { @worst.accounts_for(each) }
+
+  // Its hitches are made of just these stutters.
+  claim every number: Size {
+    @rhythm.covers(number) == any each in @stutters { each.frame.heading.number == number }
   }
 
-  cause.tally(first)
-  cause
+pub fn Cause.new(take first: Stutter) -> Cause {
+  claim identical(result.stutters, [old first])
+
+  var rhythm = Rhythm.new()
+  rhythm.add(first.number(), first.frame.heading.start)
+  Cause {
+    path: first.blamed_path(),
+    count: 1,
+    lost: first.excess() * 1us,
+    areas: Set.of([first.frame.heading.area]),
+    rhythm,
+    stutters: proof_only([first]),
+    worst: Worst.new(first),
+  }
 }
 
 pub fn Cause.add(edit self, take found: Stutter) {
-  @tally(found)
-  @worst.offer(found)
-}
+  proved require found.is_blamed_on(@path) and found.frame.duration > found.usual.duration
 
-fn Cause.tally(edit self, found: Stutter) {
+  claim @path == old @path and identical(@stutters, old @stutters + [old found])
+
   @count += 1
   @lost += found.excess() * 1us
   @areas.add(found.frame.heading.area)
   @rhythm.add(found.number(), found.frame.heading.start)
+  @stutters = proof_only(@stutters + [found])
+  @worst.offer(found)
 }

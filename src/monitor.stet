@@ -22,8 +22,26 @@ pub type Monitor {
   assembler: Assembler = Assembler.new(),
   baselines: Map<Text, Baseline> = Map(),
   cause_ids: Map<List<Text>, CauseId> = Map(),
+
+  // Every stutter that has been found. Only proofs keep these.
+  stutters: ProofOnly<List<Stutter>> = proof_only([]),
 }
   claim every area, known in @baselines { known.area == area }
+
+  // A path has at most one cause, which holds just the stutters that are blamed on it.
+  claim every id, each in @causes { @cause_ids.get(each.path) == id }
+  claim every path, id in @cause_ids { id < @causes.size and @causes[id].path == path }
+  claim every each in @causes { identical(each.stutters, blamed_on(@stutters, each.path)) }
+
+  // No stutter is without a cause.
+  claim every found in @stutters {
+    any each in @causes { found.is_blamed_on(each.path) }
+  }
+  claim @causes.sum(each => Int(each.count)) == @stutters.size
+
+spec fn blamed_on(stutters: [Stutter], path: [Text]) -> [Stutter] {
+  stutters.filter(found => found.is_blamed_on(path))
+}
 
 pub fn Monitor.new(threshold: Threshold = Threshold {}) -> Monitor { Monitor { threshold } }
 
@@ -51,7 +69,11 @@ pub fn Monitor.restart_log(edit self) {
   if @assembler.restart() is some(outcome) { @add_outcome(outcome) }
 }
 
-pub fn Monitor.stutter_count(self) -> Int { @causes.sum(each => Int(each.count)) }
+pub fn Monitor.stutter_count(self) -> Int {
+  claim result == @stutters.size
+
+  @causes.sum(each => Int(each.count))
+}
 
 pub fn Monitor.stray_lines(self) -> Size { @assembler.stray_lines }
 
@@ -92,6 +114,8 @@ fn Monitor.add_whole(edit self, take whole: Frame) {
 
 // Judges the frames that fall due now that the baseline has one more.
 fn new_stutters(known: Baseline, threshold: Threshold) -> List<Stutter> {
+  claim every found in result { found.frame.duration > found.usual.duration }
+
   count = known.frames.size
   if count < frames_to_learn { return [] }
 
@@ -109,6 +133,11 @@ fn new_stutters(known: Baseline, threshold: Threshold) -> List<Stutter> {
 }
 
 fn Monitor.add_stutter(edit self, take found: Stutter) {
+  proved require found.frame.duration > found.usual.duration
+
+  claim identical(@stutters, old @stutters + [old found])
+
+  @stutters = proof_only(@stutters + [found])
   id = @cause_ids.get_or_insert(found.blamed_path(), @causes.size)
   @timeline.mark_stutter(found.number(), id)
   if id == @causes.size { @causes.push(Cause.new(found)) } else { @causes[id].add(found) }

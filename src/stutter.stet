@@ -41,6 +41,8 @@ pub proof fn steady_work_is_never_blamed(found: Stutter, at: Size) {
 // How much longer than usual the whole frame took.
 pub fn Stutter.excess(self) -> Int { @frame.duration - @usual.duration }
 
+pub spec fn Stutter.is_blamed_on(self, path: [Text]) -> Bool { @frame.path_to(@blamed) == path }
+
 pub fn Stutter.blamed_path(self) -> List<Text> { @frame.path(@blamed) }
 
 pub fn Stutter.number(self) -> Size { @frame.heading.number }
