@@ -58,6 +58,8 @@ pub data Usual {
   frame_count: Size,  // How many ordinary frames those come from.
 }
 
+pub spec fn recent(seen: [Frame]) -> [Frame] { seen[max(seen.size - 120, 0)..] }
+
 pub spec fn median_duration(frames: [Frame]) -> Micros {
   middle_of(frames.map(each => each.duration))
 }
@@ -95,7 +97,7 @@ pub fn Baseline.new(area: Str) -> Baseline { Baseline { area } }
 pub fn Baseline.add(edit self, take latest: Frame) {
   proved require latest.heading.area == @area
 
-  claim identical(@frames.items(), ((old @frames).items() + [old latest]).last_items(120))
+  claim identical(@frames.items(), recent((old @frames).items() + [old latest]))
 
   if @frames.size == window { @frames.pop_front() }
   @frames.push_back(latest)

@@ -1,6 +1,6 @@
 // Everything that has been learned from the log so far.
 import ./assembler { Assembler, Broken, Outcome, fits }
-import ./baseline { Baseline, Threshold }
+import ./baseline { Baseline, Threshold, recent }
 import ./cause { Cause, CauseId }
 import ./event { Micros }
 import ./frame { Frame }
@@ -23,10 +23,19 @@ pub type Monitor {
   baselines: Map<Text, Baseline> = Map(),
   cause_ids: Map<List<Text>, CauseId> = Map(),
 
-  // Every stutter that has been found. Only proofs keep these.
+  // Every whole frame so far, and every stutter that has been found. Only proofs keep these.
+  whole_frames: ProofOnly<List<Frame>> = proof_only([]),
   stutters: ProofOnly<List<Stutter>> = proof_only([]),
 }
   claim every area, known in @baselines { known.area == area }
+
+  // An area's baseline is its latest whole frames.
+  claim every area: Text {
+    match @baselines.get(area) {
+      some(known) => identical(known.frames.items(), recent(seen_in(@whole_frames, area)))
+      none => seen_in(@whole_frames, area).is_empty()
+    }
+  }
 
   // A path has at most one cause, which holds just the stutters that are blamed on it.
   claim every id, each in @causes { @cause_ids.get(each.path) == id }
@@ -38,6 +47,10 @@ pub type Monitor {
     any each in @causes { found.is_blamed_on(each.path) }
   }
   claim @causes.sum(each => Int(each.count)) == @stutters.size
+
+spec fn seen_in(frames: [Frame], area: Text) -> [Frame] {
+  frames.filter(each => each.heading.area == area)
+}
 
 spec fn blamed_on(stutters: [Stutter], path: [Text]) -> [Stutter] {
   stutters.filter(found => found.is_blamed_on(path))
@@ -59,12 +72,25 @@ pub fn Monitor.add_line(edit self, line: [u8]) {
       and event.parse(line) is :event(_, :drawn)
       and fits(current, event.parse(line)))
 
+  // That line adds its frame to the whole ones, and no other line adds any.
+  claim if open is some(current)
+      and event.parse(line) is :event(time, :drawn)
+      and fits(current, event.parse(line)) {
+    @whole_frames.last() is some(whole)
+      and identical(@whole_frames, old @whole_frames + [whole])
+      and whole.heading == current.heading
+      and whole.duration == time - current.heading.start
+  } else {
+    identical(@whole_frames, old @whole_frames)
+  }
+
   if @assembler.add(event.parse(line)) is some(outcome) { @add_outcome(outcome) }
 }
 
 // Call this when the log starts again from its first line. What was found so far is kept.
 pub fn Monitor.restart_log(edit self) {
   claim identical(@baselines, old @baselines) and identical(@causes, old @causes)
+  claim identical(@whole_frames, old @whole_frames) and @assembler.open_frame() is none
 
   if @assembler.restart() is some(outcome) { @add_outcome(outcome) }
 }
@@ -103,6 +129,9 @@ fn Monitor.add_outcome(edit self, take outcome: Outcome) {
 }
 
 fn Monitor.add_whole(edit self, take whole: Frame) {
+  claim identical(@whole_frames, old @whole_frames + [old whole])
+
+  @whole_frames = proof_only(@whole_frames + [whole])
   @timeline.add_whole(whole.duration)
   area = whole.heading.area
   edit known = @baselines.get_or_insert_by(area, () => Baseline.new(area))
