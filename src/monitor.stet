@@ -6,6 +6,7 @@ import ./event { Micros }
 import ./frame { Frame }
 import ./stutter { Stutter }
 import ./timeline { Timeline }
+import ./verdicts { are_verdicts, seen_in }
 
 // An area's frames aren't judged until it has this many, and then the early ones are judged too.
 pub const frames_to_learn = 30
@@ -48,15 +49,25 @@ pub type Monitor {
   }
   claim @causes.sum(each => Int(each.count)) == @stutters.size
 
-spec fn seen_in(frames: [Frame], area: Text) -> [Frame] {
-  frames.filter(each => each.heading.area == area)
+  // Each frame that's due has been judged exactly once. `add_stutter` is only part of that job.
+  claim every method { @threshold == old @threshold }
+  claim every method except [add_stutter] {
+    if (old self).is_up_to_date() { @is_up_to_date() }
+  }
+
+spec fn Monitor.is_up_to_date(self) -> Bool {
+  verdicts.are_all_judged(@whole_frames, @stutters, @threshold)
 }
 
 spec fn blamed_on(stutters: [Stutter], path: [Text]) -> [Stutter] {
   stutters.filter(found => found.is_blamed_on(path))
 }
 
-pub fn Monitor.new(threshold: Threshold = Threshold {}) -> Monitor { Monitor { threshold } }
+pub fn Monitor.new(threshold: Threshold = Threshold {}) -> Monitor {
+  claim result.is_up_to_date() and result.threshold == threshold
+
+  Monitor { threshold }
+}
 
 pub fn Monitor.add_line(edit self, line: [u8]) {
   spec open = (old @assembler).open_frame()
@@ -136,13 +147,28 @@ fn Monitor.add_whole(edit self, take whole: Frame) {
   area = whole.heading.area
   edit known = @baselines.get_or_insert_by(area, () => Baseline.new(area))
   known.add(whole)
-  stutters = new_stutters(known, @threshold)
-  for found in take stutters { @add_stutter(found) }
+  stutters = new_stutters(known, @threshold, proof_only(seen_in(@whole_frames, area)))
+  spec due = stutters
+  for done, found in take stutters {
+    invariant identical(@stutters, old @stutters + due[..done])
+
+    @add_stutter(found)
+  }
+
+  proof verdicts.all_stay_judged(old @whole_frames, old whole, old @stutters, due, @threshold)
   @area = area
 }
 
 // Judges the frames that fall due now that the baseline has one more.
-fn new_stutters(known: Baseline, threshold: Threshold) -> List<Stutter> {
+fn new_stutters(
+  known: Baseline,
+  threshold: Threshold,
+  seen: ProofOnly<List<Frame>>,
+) -> List<Stutter> {
+  proved require identical(known.frames.items(), recent(seen))
+
+  claim are_verdicts(result, seen, verdicts.first_due(seen), seen.size, threshold)
+  claim every found in result { found.frame.heading.area == known.area }
   claim every found in result { found.frame.duration > found.usual.duration }
 
   count = known.frames.size
@@ -152,6 +178,16 @@ fn new_stutters(known: Baseline, threshold: Threshold) -> List<Stutter> {
   first_due = if count == frames_to_learn { 0 } else { count - 1 }
   var stutters = List<Stutter>()
   for at in first_due..count {
+    invariant are_verdicts(
+      stutters,
+      seen,
+      verdicts.first_due(seen),
+      seen.size - count + at,
+      threshold,
+    )
+
+    prove identical(verdicts.peers(seen, seen.size - count + at), known.frames.items())
+    prove identical(seen[seen.size - count + at], known.frames[at])
     due = known.frames[at]
     if threshold.is_stutter(due.duration, usual) {
       stutters.push(Stutter.new(due, known.usual_for(due, threshold)))
