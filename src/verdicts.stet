@@ -2,6 +2,7 @@
 // Only claims use this. Its numbers come from NOTES.md, and not from the code that it judges.
 import ./baseline { Threshold, median_duration, recent }
 import ./frame { Frame }
+import ./median { middle_of }
 import ./stutter { Stutter }
 
 part proofs/verdicts
@@ -15,6 +16,34 @@ pub spec fn is_slow(seen: [Frame], at: Int, threshold: Threshold) -> Bool {
   seen.size >= 30
     and seen.get(at) is some(each)
     and threshold.is_passed(each.duration, median_duration(peers(seen, at)))
+}
+
+// A frame that's slow beside every other in a learned area is never missed, wherever it comes.
+pub proof fn a_lone_freeze_is_caught(seen: [Frame], at: Size, threshold: Threshold) {
+  require seen.size >= 30 and at < seen.size
+  require every other, each in seen {
+    other == at or threshold.is_passed(seen[at].duration, each.duration)
+  }
+
+  claim is_slow(seen, at, threshold)
+
+  spec end = max(at + 1, 30)
+  spec first = max(end - 120, 0)
+  spec durations = peers(seen, at).map(each => each.duration)
+  prove durations.size == end - first
+  prove every nth, duration in durations { duration == seen[first + nth].duration }
+  middle_is_another(durations, at - first)
+}
+
+// An area in which no frame is slow beside any other has no stutters, however slowly it all runs.
+pub proof fn steady_play_never_stutters(seen: [Frame], at: Size, threshold: Threshold) {
+  require at < seen.size
+  require every each in seen { not threshold.is_passed(seen[at].duration, each.duration) }
+
+  claim not is_slow(seen, at, threshold)
+
+  spec durations = peers(seen, at).map(each => each.duration)
+  prove durations.has(middle_of(durations))
 }
 
 // Whether `found` is the frame at this position, set beside what's usual among its peers.

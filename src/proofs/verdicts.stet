@@ -108,3 +108,18 @@ pub proof fn all_stay_judged(
     }
   }
 }
+
+// Of several values, one that's above all the rest isn't the median.
+proof fn middle_is_another(values: [Size], top: Int) {
+  require values.size >= 2 and 0 <= top < values.size
+  require every at, value in values { at == top or value < values[top] }
+
+  claim values.has(middle_of(values)) and middle_of(values) != values[top]
+
+  spec sorted = values.sorted()
+  prove every later in 0..sorted.size {
+    every earlier in 0..later { sorted[earlier] < values[top] or sorted[later] < values[top] }
+  }
+
+  prove sorted[(values.size - 1) / 2] <= sorted[values.size - 1]
+}
