@@ -66,6 +66,9 @@ fn Follower.open_if_new(edit self, edit watcher: Monitor) -> Bool {
   // Reading a pipe would freeze the screen until its writer had something to say.
   if current.kind is not :file { fail io.error(@path, :not_file) }
 
+  // The game may have added to the old file since it was last read, just before moving it aside.
+  if @read_chunk(edit watcher) { return true }
+
   @file = io.open(@path)
   @start_over(edit watcher)
   true

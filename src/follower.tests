@@ -1,4 +1,5 @@
 import system { FakeDisk }
+import tasks
 import ./samples { Playtest }
 
 with Fs, Disk, FileInfo, FileControl = FakeDisk.new()
@@ -64,6 +65,26 @@ test "a log that's moved aside is read to its end before the new one" {
   io.append_lines("game.log", log_blaming("Save"))
   io.rename("game.log", "old.log")
   io.save("game.log", log_blaming("Load"))
+  follower.catch_up(edit watcher)
+  expect findings(watcher) == ["Save 41", "Load 82"]
+}
+
+test "a log that's finished and moved aside during a poll loses no line" {
+  var follower = Follower.new("game.log"), watcher = Monitor.new()
+  Fs.write_file("game.log", "")
+  Fs.write_file("next.log", log_blaming("Load"))
+  game = io.open_to_write("game.log")
+  follower.catch_up(edit watcher)
+  simulate(only: [], () => {
+    _ = tasks.all(
+      () => follower.catch_up(edit watcher),
+      () => {
+        game.write_at(0, log_blaming("Save"))
+        io.rename("next.log", "game.log", durable: false)
+      },
+    )
+  })
+
   follower.catch_up(edit watcher)
   expect findings(watcher) == ["Save 41", "Load 82"]
 }
