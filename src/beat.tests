@@ -21,6 +21,27 @@ test "a beat survives a skipped turn and a trip away from the camp" {
   expect beat_of([0, 1000, 3000, 4000, 5000, 47_500, 48_500]) == 1000
 }
 
+test "a gap may skip two turns, but not three" {
+  expect beat_of([0, 1000, 2000, 3000, 6000]) == 1000
+  expect beat_of([0, 1000, 2000, 3000, 7000]) is none
+}
+
+test "three quarters of the gaps have to keep the beat" {
+  expect beat_of([0, 1500, 3000, 4000, 5000, 6000, 7000, 8000, 9000]) == 1000
+  expect beat_of([0, 1500, 3000, 4000, 5000, 6000, 7000, 8000]) is none
+}
+
+// Returns the beat of hitches with these gaps between them.
+fn beat_of_gaps(gaps_ms: [Int]) -> Int? {
+  beat_of(List.filled_by(gaps_ms.size + 1, at => gaps_ms[..at].sum()))
+}
+
+test "just the last 32 hitches count" {
+  // The 31st gap from the end tips the balance, and the 32nd doesn't.
+  expect beat_of_gaps([1000] + List.filled(7, 1500) + List.filled(23, 1000)) == 1000
+  expect beat_of_gaps([1000] + List.filled(8, 1500) + List.filled(23, 1000)) is none
+}
+
 test "a beat survives a restart of the game's clock" {
   expect beat_of([5000, 7000, 9000, 300, 2300, 4300]) == 2000
 }

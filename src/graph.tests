@@ -18,6 +18,10 @@ test "a huge stutter is cut off, so that the other frames still show" {
     == [" 64.0 ms┤ ▲", "        │ █", " 32.0 ms┤ █", "        │██", "          *"]
 }
 
+test "causes are lettered from A to z, and then starred" {
+  expect [0, 25, 26, 51, 52].map(id => letter(id)) == ["A", "Z", "a", "z", "*"]
+}
+
 test "any bars can be drawn at any size" (bars: List<Bar>, usual: Micros?, columns: u8, rows: u8) {
   var canvas = tui.Frame.new((Int(columns), Int(rows)))
   draw(edit canvas, bars, usual, 0)

@@ -20,8 +20,15 @@ test "a bar shows the preferred cause, or else that of its longest stutter" {
   expect timeline.bars(5, 4, 11) == [Bar { longest: 90, cause: 11, has_broken: true }]
 }
 
+test "a bar shows a broken frame that whole ones follow" {
+  var timeline = timeline_of([40])
+  timeline.add_broken()
+  timeline.add_whole(50)
+  expect timeline.bars(1, 4, none) == [Bar { longest: 50, has_broken: true }]
+}
+
 test "the oldest frames are forgotten" {
-  var timeline = timeline_of(List.filled_by(max_frames + 3, at => at + 1))
+  var timeline = timeline_of(List.filled_by(65_536 + 3, at => at + 1))
   timeline.mark_stutter(3, 1)
   timeline.mark_stutter(4, 2)
   expect timeline.bars(100_000, 1, none)[0] == Bar { longest: 4, cause: 2 }
