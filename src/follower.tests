@@ -58,6 +58,16 @@ test "a log that's written afresh is read from its start, whether it's shorter o
   expect findings(watcher) == ["Save 41", "{culprit} 83"] and watcher.broken_count == 1
 }
 
+test "a log that's written afresh is noticed when only its times differ" {
+  var follower = Follower.new("game.log"), watcher = Monitor.new()
+  for start in [1, 2] {
+    Fs.write_file("game.log", "{start} frame camp\n9 drawn\n")
+    follower.catch_up(edit watcher)
+  }
+
+  expect watcher.timeline.frame_count == 2
+}
+
 test "a log that's moved aside is read to its end before the new one" {
   var follower = Follower.new("game.log"), watcher = Monitor.new()
   Fs.write_file("game.log", "")
@@ -95,6 +105,11 @@ test "a log that isn't there yet is read once it appears" {
   Fs.write_file("game.log", log_blaming("Save"))
   follower.catch_up(edit watcher)
   expect findings(watcher) == ["Save 41"]
+}
+
+test "a log has to be a file" {
+  var follower = Follower.new("/dev/null"), watcher = Monitor.new()
+  expect follower.poll(edit watcher) fails io.Error { reason: :not_file, .. }
 }
 
 test "a failing disk neither loses nor repeats a line" {

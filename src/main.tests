@@ -1,4 +1,5 @@
 // These tests run the real main on a fake terminal. Time is simulated, so waiting takes no time.
+import io
 import sockets { FakeSignals }
 import system { FakeDisk, FakeEnv, FakeLog, FakeStdin, FakeStdout }
 import tasks
@@ -60,11 +61,22 @@ test "the options say how slow a stutter is" {
   while_running(() => { expect screen_soon().contains(expected) })
 }
 
-test "it says why the log can't be read" {
+test "it says why the log can't be read, and keeps trying" {
   Fs.write_file("game.log/inside", "")
   while_running(() => {
     expect screen_soon().contains("Can't read the log: it's a folder")
+    io.rename("game.log", "aside")
+    Fs.write_file("game.log", short_log())
+    expect screen_soon().contains("1 stutter  following")
   })
+}
+
+test "--reports says where a stutter is saved" {
+  Env.arguments.push("--reports=bugs")
+  Fs.write_file("game.log", short_log())
+  Stdin.after(500ms, "s")
+  while_running(() => { expect screen_soon().contains("Saved bugs/frame-41.txt") })
+  expect io.read_text("bugs/frame-41.txt").contains("Campfire")
 }
 
 test "--demo needs no log" {

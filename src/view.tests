@@ -119,6 +119,26 @@ test "s saves the stutter that's on the screen, even after worse ones have arriv
   expect not screen.press(left).contains("Saved")
 }
 
+test "the costliest cause is shown first, and its report has its own totals and beat" {
+  var screen = Screen.new()
+  screen.stutter("Save", 90)
+  for _ in 0..5 { screen.stutter("Load", 30) }
+  expect screen.press("").contains("1/5 · Frame 51")
+  expect screen.press("s").contains("Saved bugs/frame-51.txt")
+  expect io.read_text("bugs/frame-51.txt")
+    .contains("So far:  5 stutters in camp, losing 150.0 ms\nBeat:    every 130.0 ms\n")
+}
+
+test "the screen follows the player into a new area, and counts stray lines" {
+  var screen = Screen.new()
+  screen.log.log("start Loading")
+  screen.log.draw(29, [("Render", 20)], "cave")
+  expect screen.press("").contains("Learning what's usual in cave")
+  screen.log.draw(1, [("Render", 20)], "cave")
+  text = screen.press("")
+  expect text.contains("Now in cave, usually 20.0 ms") and text.contains("1 stray line")
+}
+
 test "a save that fails says so" {
   var screen = Screen.new()
   screen.stutter("Load", 30)
