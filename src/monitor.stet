@@ -187,7 +187,6 @@ fn new_stutters(
     )
 
     prove identical(verdicts.peers(seen, seen.size - count + at), known.frames.items())
-    prove identical(seen[seen.size - count + at], known.frames[at])
     due = known.frames[at]
     if threshold.is_stutter(due.duration, usual) {
       stutters.push(Stutter.new(due, known.usual_for(due, threshold)))

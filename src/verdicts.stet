@@ -30,8 +30,6 @@ pub proof fn a_lone_freeze_is_caught(seen: [Frame], at: Size, threshold: Thresho
   spec end = max(at + 1, 30)
   spec first = max(end - 120, 0)
   spec durations = peers(seen, at).map(each => each.duration)
-  prove durations.size == end - first
-  prove every nth, duration in durations { duration == seen[first + nth].duration }
   middle_is_another(durations, at - first)
 }
 
@@ -41,9 +39,6 @@ pub proof fn steady_play_never_stutters(seen: [Frame], at: Size, threshold: Thre
   require every each in seen { not threshold.is_passed(seen[at].duration, each.duration) }
 
   claim not is_slow(seen, at, threshold)
-
-  spec durations = peers(seen, at).map(each => each.duration)
-  prove durations.has(middle_of(durations))
 }
 
 // Whether `found` is the frame at this position, set beside what's usual among its peers.

@@ -18,7 +18,6 @@ proof fn child_is_found(path: [Text], other: Frame, found: Size?, name: Text) {
   prove every at, each in other.work {
     if other.path_to(at) == path + [name] { child == at }
   } by {
-    prove each.parent is some(parent) and other.path_to(parent) == path and each.name == name
     if (each.parent, found) is (some(parent), some(position)) {
       frame.paths_are_distinct(other, parent, position)
     }
@@ -46,7 +45,6 @@ proof fn most_frames_are_ordinary(frames: [Frame], threshold: Threshold) {
   claim ordinary_frames(frames, threshold).size * 2 >= frames.size
 
   spec usual = median_duration(frames)
-  prove frames.count(each => each.duration > usual) * 2 <= frames.size
   prove frames.count(each => each.duration <= usual) * 2 >= frames.size
   prove frames.count(each => not threshold.is_passed(each.duration, usual))
     >= frames.count(each => each.duration <= usual)

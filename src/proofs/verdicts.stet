@@ -8,31 +8,11 @@ proof fn verdicts_stand(found: [Stutter], seen: [Frame], latest: Frame, threshol
   claim are_verdicts(found, seen + [latest], 0, seen.size, threshold)
 
   spec longer = seen + [latest]
-  prove every at in 0..seen.size { identical(peers(longer, at), peers(seen, at)) }
   filter_same(
     range_list(0, seen.size),
     at => is_slow(seen, at, threshold),
     at => is_slow(longer, at, threshold),
   )
-}
-
-proof fn verdicts_join(
-  first: [Stutter],
-  second: [Stutter],
-  seen: [Frame],
-  from: Int,
-  middle: Int,
-  to: Int,
-  threshold: Threshold,
-) {
-  require from <= middle <= to
-  require are_verdicts(first, seen, from, middle, threshold)
-  require are_verdicts(second, seen, middle, to, threshold)
-
-  claim are_verdicts(first + second, seen, from, to, threshold)
-
-  range_list_join(from, middle, to)
-  filter_join(range_list(from, middle), range_list(middle, to), at => is_slow(seen, at, threshold))
 }
 
 // The verdicts on the frames that fall due with `latest` bring an area up to date.
@@ -48,12 +28,8 @@ proof fn verdicts_catch_up(
 
   claim are_verdicts(earlier + due, seen + [latest], 0, seen.size + 1, threshold)
 
-  if seen.size < 30 {
-    prove earlier.is_empty()
-  } else {
-    verdicts_stand(earlier, seen, latest, threshold)
-    verdicts_join(earlier, due, seen + [latest], 0, seen.size, seen.size + 1, threshold)
-  }
+  // Until an area is learned, it has no earlier verdicts.
+  if seen.size >= 30 { verdicts_stand(earlier, seen, latest, threshold) }
 }
 
 proof fn area_stays_judged(
@@ -72,15 +48,11 @@ proof fn area_stays_judged(
 
   claim is_area_judged(area, frames + [latest], earlier + due, threshold)
 
-  filter_join(earlier, due, found => found.frame.heading.area == area)
   if area == latest.heading.area {
     filter_all(due, found => found.frame.heading.area == area)
-    prove identical(seen, seen_in(frames, area) + [latest])
     verdicts_catch_up(found_in(earlier, area), due, seen_in(frames, area), latest, threshold)
   } else {
     filter_none(due, found => found.frame.heading.area == area)
-    prove identical(found_in(earlier + due, area), found_in(earlier, area))
-    prove identical(seen_in(frames + [latest], area), seen_in(frames, area))
   }
 }
 
@@ -120,6 +92,4 @@ proof fn middle_is_another(values: [Size], top: Int) {
   prove every later in 0..sorted.size {
     every earlier in 0..later { sorted[earlier] < values[top] or sorted[later] < values[top] }
   }
-
-  prove sorted[(values.size - 1) / 2] <= sorted[values.size - 1]
 }
