@@ -22,12 +22,12 @@
 - A tie for blame goes to the work that took longer, and then to the one that ran first. That holds even if nothing grew, as when jobs that take turns all run in one frame.
 - Time that no named work covers is the own time of `(frame)`, which can be blamed like any other.
 - A cause covers all areas. Causes are listed by the time that they lost, and lettered as they're found: A to Z, a to z, and then `*`.
-- A beat is the median gap between a cause's last 32 hitches, where stutters in consecutive frames are one hitch. At least four gaps, and three quarters of them all, have to be within a tenth of a beat of one, two or three beats.
+- A beat is the median gap between a cause's last 32 hitches, where stutters in consecutive frames are one hitch, even across areas. At least four gaps, and three quarters of them all, have to be within a tenth of a beat of one, two or three beats.
 - A frame is also broken if it holds an unreadable line, if its time goes back, or if it lacks its `frame` or `drawn` line. The latest 100 broken frames are listed.
 - Starts, ends and unreadable lines between frames are counted as stray, and break nothing.
 - A time is at most 2^56 microseconds. It may go back between frames, as it does when the game restarts.
 - A line is read once its newline is written, and a frame isn't broken just because the rest of it hasn't arrived.
-- The log has to be a file, not a pipe. It's read from its start, and again if it's emptied or replaced. Findings and frame numbers carry on across that.
+- The log has to be a file, not a pipe. It's read from its start, and again if it's emptied or replaced. A replaced log is first read to its end. Findings and frame numbers carry on across that.
 - A log that's missing or can't be read is tried again for as long as the monitor runs.
 - The graph remembers 65,536 frames. A bar over about six times the usual frame time is cut off with ▲.
 - A stutter that the user has chosen stays on the screen until they choose again. If ten worse ones arrive, it's titled "Outranked".

@@ -66,9 +66,17 @@ Each begins with the time, in whole microseconds. `frame` begins a frame and nam
 ## What's proved
 - Each moment of a frame is charged to the innermost running work and to nothing else, so the own times add up to exactly the frame's time. Merging repeated calls, and the totals that include children, are tested against a model.
 - No work's own time grew more than that of the work that's blamed. If any work's own time grew, work that didn't grow is never blamed.
-- An end is accepted only if it matches the latest open start, a frame can't finish with a start still open, and a frame that's marked broken changes no baseline or cause. Marking a frame once one of its lines is refused is only tested.
-- A frame is compared only with frames from its own area, and the median really is a middle value. Picking out the ordinary frames, and matching their work by its path, are only tested.
-- A cause drops a stutter only when its list is full of others that are at least as long. Grouping by cause is only tested.
+- A frame that has begun is marked broken just when it has an unmatched start or end, an unreadable line or a time that goes back, or when the next frame or log begins before it's drawn. Otherwise it comes out whole once it's drawn. A `drawn` between frames is a broken frame too. A broken frame changes no baseline or cause.
+- Once an area has 30 whole frames, each of them is judged exactly once. It's a stutter just when it's over the median by both the percentage and the extra time. That's the median of the area's last 120 whole frames as it arrives, or for the first 30, of those 30.
+- So in such an area, a frame that's that much slower than every other is always caught, and one that isn't that much slower than any other never is. At up to 240 frames a second, the defaults catch a frame that takes twice the usual time.
+- A stutter's usual costs are the median own times of the work with the same path, counting 0 where it didn't run. They come from the frames that it was judged against, leaving out those that are slow enough to be stutters by the same median.
+- Each stutter is counted once, under the one cause that has the path of the work that's blamed. A cause's count and lost time cover just its own stutters. Its examples are among those, and it drops one only when its list is full of others that are at least as long.
+- A cause's stutters in consecutive frames are one hitch, in whatever order they're judged. Finding a beat from the hitches' times is only tested.
 - Saving never overwrites a file, and succeeds only if the report was written. That it's the stutter on the screen is only tested.
 
-Reading lines, following the file, finding beats, the graph and the screen are only tested. Indexes and arithmetic that aren't proved safe are checked at run time.
+## What's only tested
+The proofs begin once a line has been parsed, and end at the monitor's findings. Reading the options, following the file, parsing lines, breaking ties, a cause's list of areas, the graph, the screen and a report's wording are only tested.
+
+The whole monitor is also compared with a plain model, on generated logs that mix areas, frames that are judged late, hitches of several frames, and damage. They have to agree on the causes, worst examples, beats, broken frames and each frame's bar in the graph.
+
+Indexes and arithmetic that aren't proved safe are checked at run time, and so is the rule that no frame is added to a cause's hitches twice.

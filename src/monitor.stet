@@ -49,8 +49,9 @@ pub type Monitor {
   }
   claim @causes.sum(each => Int(each.count)) == @stutters.size
 
-  // Each frame that's due has been judged exactly once. `add_stutter` is only part of that job.
   claim every method { @threshold == old @threshold }
+
+  // Each frame that's due has been judged exactly once. `add_stutter` is only part of that job.
   claim every method except [add_stutter] {
     if (old self).is_up_to_date() { @is_up_to_date() }
   }
