@@ -79,6 +79,21 @@ test "--reports says where a stutter is saved" {
   expect io.read_text("bugs/frame-41.txt").contains("Campfire")
 }
 
+test "s doesn't save a stutter that took over the screen just as it was pressed" {
+  Fs.write_file("game.log", short_log())
+  Stdin.after(1100ms, "s")
+  while_running(() => {
+    expect screen_soon().contains("Frame 41")
+    Fs.write_file("game.log", short_log() + "0 frame camp\n90000 drawn\n")
+    expect screen_soon().contains("Not saved") and not io.exists("stutters/frame-42.txt")
+
+    // The second press saves what the user has now seen, whatever has arrived since.
+    io.append_lines("game.log", "0 frame camp\n99000 drawn\n")
+    Stdin.after(100ms, "s")
+    expect screen_soon().contains("Saved stutters/frame-42.txt")
+  })
+}
+
 test "--demo needs no log" {
   Env.arguments = ["--demo"]
   while_running(() => { expect screen_soon().contains("every 3.0 s") })
