@@ -23,9 +23,9 @@ fn short_log() -> Text {
   log.text
 }
 
-// Returns what the terminal shows a second from now.
-fn screen_soon() -> Text {
-  _ = tasks.sleep(1s)
+// Returns what the terminal shows after this wait.
+fn screen_soon(wait: Duration = 1s) -> Text {
+  _ = tasks.sleep(wait)
   var pane = tui.Pane.new(80, 24, 0)
   _ = pane.push(Stdout.out)
   pane.frame(0).text()
@@ -91,6 +91,36 @@ test "s doesn't save a stutter that took over the screen just as it was pressed"
     io.append_lines("game.log", "0 frame camp\n99000 drawn\n")
     Stdin.after(100ms, "s")
     expect screen_soon().contains("Saved stutters/frame-42.txt")
+  })
+}
+
+// Returns the number of the first frame that a screen or a report names.
+fn frame_named(text: Str) -> Int? {
+  (_, rest) = text.cut_text("Frame ")
+  (try rest).cut(' ').0.to_int()
+}
+
+test "what's saved is what the user was looking at" (arrivals: [u8; 12], has_chosen: Bool) {
+  Fs.write_file("game.log", short_log())
+  if has_chosen { Stdin.after(500ms, "\r") }
+  while_running(() => {
+    // The user glances at the screen every tenth of a second, and takes three to react.
+    var seen: List<Int?> = [frame_named(screen_soon())], log = Playtest { text: short_log() }
+    for arrival in arrivals {
+      if arrival % 3 == 1 { log.draw(1, [("Job {arrival % 2}", 20 + Int(arrival))]) }
+      Fs.write_file("game.log", log.text)
+      seen.push(frame_named(screen_soon(100ms)))
+    }
+
+    Stdin.after(1ms, "s")
+    is_saved = screen_soon().contains("Saved")
+    expect io.exists("stutters") == is_saved
+    if Set.of(seen.last_items(8)).size == 1 { expect is_saved }
+    if is_saved {
+      [name] = io.list_names("stutters") else panic("one key saves one report")
+      saved = frame_named(io.read_text("stutters/{name}"))
+      expect seen.last_items(4) == List.filled(4, saved)
+    }
   })
 }
 
