@@ -30,5 +30,6 @@
 - The log has to be a file, not a pipe. It's read from its start, and again if it's emptied or replaced. A replaced log is first read to its end. Findings and frame numbers carry on across that.
 - A log that's missing or can't be read is tried again for as long as the monitor runs.
 - The graph remembers 65,536 frames. A bar over about six times the usual frame time is cut off with ▲.
+- Until the user chooses a stutter, the screen follows the worst one of the costliest cause. Within half a second of that changing, `s` only chooses the new stutter, and a second `s` saves it.
 - A stutter that the user has chosen stays on the screen until they choose again. If ten worse ones arrive, it's titled "Outranked".
 - If a report's name is taken, it gets a suffix, as in frame-41-2.txt.

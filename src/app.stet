@@ -5,6 +5,9 @@ import ./stutter { Stutter }
 
 const max_frames_per_bar = 1024
 
+// A key that comes this soon after the screen changes may be meant for what was there before.
+pub const time_to_react = 500ms
+
 // How reading the log is going.
 pub type Status = catching_up | following | waiting | failing(reason: Text)
 
@@ -18,8 +21,8 @@ pub type Dialog = keys | broken_frames
 pub type App {
   pub readonly log_name: Text,
   pub readonly report_folder: Path,
-  pub monitor: Monitor,
-  pub status: Status = :catching_up,
+  pub readonly monitor: Monitor,
+  pub readonly status: Status = :catching_up,
   pub dialog: Dialog? = none,
   pub readonly is_tree_enlarged: Bool = false,
   pub last_save: SaveResult? = none,
@@ -27,10 +30,23 @@ pub type App {
 
   // It holds a copy of the stutter, so that worse ones can't take it away while it's being read.
   choice: Choice? = none,
+
+  // When the costliest stutter last changed, until the user has had time to react to that.
+  changed_at: MonotonicTime? = none,
 }
 
 pub fn App.new(log_name: Str, take report_folder: Path, take monitor: Monitor) -> App {
   App { log_name, report_folder, monitor }
+}
+
+// Call this regularly. `add_lines` gives the monitor whatever is new in the log.
+pub fn App.read_log(edit self, add_lines: fn(edit Monitor) -> Status) {
+  // Keys wait while lines are added, so that time isn't counted until the next call.
+  if @changed_at is some(time) and Clock.monotonic() - time >= time_to_react { @changed_at = none }
+
+  before = @costliest()?.example.number()
+  @status = add_lines(edit @monitor)
+  if @costliest()?.example.number() != before { @changed_at = Clock.monotonic() }
 }
 
 pub fn App.zoom_in(edit self) { @frames_per_bar = max(@frames_per_bar / 2, 1) }
@@ -45,10 +61,15 @@ pub fn App.ranking(self) -> List<CauseId> {
   ids.sorted_by(id => -@monitor.causes[id].lost)
 }
 
-// Until the user chooses, this is the worst stutter of whichever cause is ranked first.
-pub fn App.shown(self) -> Choice? {
-  @choice else @example_of(try @monitor.causes.find_min_by(cause => -cause.lost), 0)
+pub fn App.shown(self) -> Choice? { @choice else @costliest() }
+
+// The worst stutter of whichever cause is ranked first.
+fn App.costliest(self) -> Choice? {
+  @example_of(try @monitor.causes.find_min_by(cause => -cause.lost), 0)
 }
+
+// Whether the stutter that's shown has only just come onto the screen, without being chosen.
+pub fn App.has_just_changed(self) -> Bool { @choice is none and @changed_at is not none }
 
 fn App.example_of(self, cause: CauseId, rank: Int) -> Choice? {
   Choice { cause, example: try @monitor.causes[cause].worst.examples.get(rank) }
@@ -60,6 +81,8 @@ pub fn App.rank_of(self, shown: Choice) -> Int? {
   examples.find_where(kept => kept.number() == shown.example.number())
 }
 
+pub fn App.choose_shown(edit self) { @choice = @shown() }
+
 pub fn App.choose_cause(edit self, cause: CauseId) { @choice = @example_of(cause, 0) }
 
 pub fn App.choose_tree_row(edit self, row: Size) {
@@ -68,7 +91,7 @@ pub fn App.choose_tree_row(edit self, row: Size) {
 
 // Enlarging a stutter's tree counts as choosing it.
 pub fn App.toggle_tree(edit self) {
-  @choice = @shown()
+  @choose_shown()
   @is_tree_enlarged = not @is_tree_enlarged
 }
 

@@ -74,7 +74,7 @@ test "it says why the log can't be read, and keeps trying" {
 test "--reports says where a stutter is saved" {
   Env.arguments.push("--reports=bugs")
   Fs.write_file("game.log", short_log())
-  Stdin.after(500ms, "s")
+  Stdin.after(800ms, "s")
   while_running(() => { expect screen_soon().contains("Saved bugs/frame-41.txt") })
   expect io.read_text("bugs/frame-41.txt").contains("Campfire")
 }

@@ -15,10 +15,10 @@ pub type Source = log(Follower) | demo(Game)
 // Call this in each pass of the view.
 pub fn Source.keep_reading(edit self, edit state: App) {
   if ui.every("read", if state.status is :catching_up { 1ms } else { poll_interval }) {
-    state.status = match edit self {
-      :log(log) => read_log(edit log, edit state.monitor)
-      :demo(game) => play_demo(edit game, edit state.monitor)
-    }
+    state.read_log((edit watcher) => match edit self {
+      :log(log) => read_log(edit log, edit watcher)
+      :demo(game) => play_demo(edit game, edit watcher)
+    })
   }
 }
 

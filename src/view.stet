@@ -117,10 +117,15 @@ fn stutter_browser(edit state: App) {
   if ui.is_pressed(:right, help: "next example") { state.step_example(1) }
   if ui.is_pressed(:enter, help: "tree") { state.toggle_tree() }
   if ui.is_pressed(:escape) { state.go_back() }
-  if ui.is_pressed(:char('s'), help: "save") { state.last_save = save(state, shown) }
+  if ui.is_pressed(:char('s'), help: "save") { state.last_save = save(edit state, shown) }
 }
 
-fn save(state: App, shown: Choice) -> SaveResult {
+fn save(edit state: App, shown: Choice) -> SaveResult {
+  if state.has_just_changed() {
+    state.choose_shown()
+    return :not_saved("this stutter had only just appeared. Press s again to save it.")
+  }
+
   contents = report.text(state.log_name, state.monitor.causes[shown.cause], shown.example)
   path = report.save(state.report_folder, shown.example.number(), contents) catch e {
     return :not_saved("{e}")

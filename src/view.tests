@@ -1,5 +1,6 @@
 import io
 import system { FakeDisk, FakeLog }
+import tasks
 import ./monitor { Monitor }
 import ./samples { Playtest }
 
@@ -25,9 +26,16 @@ fn Screen.stutter(edit self, culprit: Str, ms: Int) {
   @log.draw(9, [("Update/AI", 2), ("Render", 8)])
 }
 
+// The user has had time to see whatever was in the log.
 fn Screen.render(edit self) -> tui.Frame {
-  @log.send_to(edit @state.monitor)
   edit state = @state
+  state.read_log((edit watcher) => {
+    @log.send_to(edit watcher)
+    :following
+  })
+
+  _ = tasks.sleep(app.time_to_react)
+  state.read_log(_ => :following)
   @session.render((edit provider) => with ui.View = edit provider { show(edit state) })
 }
 

@@ -49,7 +49,7 @@ def check(name, pieces, expected):
     try:
         wait_for(keyboard, b"THE-END")
         read = time.monotonic()
-        os.write(keyboard, b"s")
+        os.write(keyboard, b"\x1b[Ds")  # ← chooses the stutter that has just appeared.
         wait_for(keyboard, b"Saved")
         print(f"{name}: read in {read - started:.2f} s, saved in {time.monotonic() - read:.2f} s")
     finally:

@@ -38,6 +38,7 @@ fn main() {
   wait_for(terminal, edit screen, "1 stutter")
   io.append_lines("game.log", frame_taking(70))
   wait_for(terminal, edit screen, "2 stutters")
+  _ = tasks.sleep(2s)  // It takes a person a moment to see a new stutter.
   terminal.add("s".bytes)
   wait_for(terminal, edit screen, "Saved stutters/frame-42.txt")
   if not io.read_text("stutters/frame-42.txt").contains("Campfire") { panic("the report is wrong") }
