@@ -46,6 +46,10 @@ test "a beat survives a restart of the game's clock" {
   expect beat_of([5000, 7000, 9000, 300, 2300, 4300]) == 2000
 }
 
+test "two hitches in each run of the game aren't a beat" {
+  expect beat_of([1000, 6000, 1000, 6000, 1000, 6000, 1000, 6000]) is none
+}
+
 test "hitches at one instant have no beat" { expect beat_of([5, 5, 5, 5, 5, 5]) is none }
 
 test "slow frames in a row are one hitch" {
