@@ -56,8 +56,22 @@ pub fn Rhythm.add(edit self, frame_number: Size, start: Micros) {
   }
 }
 
+// Whether a hitch comes one, two or three beats after the one before, to within a tenth of a beat.
+spec fn keeps_beat(hitches: [Hitch], at: Int, period: Int) -> Bool {
+  (hitches.get(at - 1), hitches.get(at)) is (some(earlier), some(later)) and any beats in 1..4 {
+    (later.start - earlier.start - beats * period).abs() * 10 <= period
+  }
+}
+
 // Returns the median gap between hitches, if at least three quarters of the gaps keep that beat.
 pub fn Rhythm.beat(self) -> Micros? {
+  // No beat is reported unless most of the latest hitches really keep it.
+  claim if result is some(found) {
+    recent = @hitches[max(@hitches.size - 32, 0)..]
+    regular = range_list(1, recent.size).count(at => keeps_beat(recent, at, found))
+    found > 0 and regular >= 4 and regular * 4 >= (recent.size - 1) * 3
+  }
+
   latest = @hitches.last_items(max_hitches)
   var gaps = List<Micros>()
   for at in 1..latest.size {

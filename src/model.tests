@@ -91,10 +91,11 @@ pub fn hitch_starts(blamed: [Example]) -> List<Int> {
 }
 
 fn beat(starts: [Int]) -> Int? {
-  gaps = List.filled_by(starts.size - 1, at => starts[at + 1] - starts[at]).filter(gap => gap > 0)
-  if gaps.is_empty() { return none }
+  gaps = List.filled_by(starts.size - 1, at => starts[at + 1] - starts[at])
+  measured = gaps.filter(gap => gap > 0)
+  if measured.is_empty() { return none }
 
-  period = middle(gaps)
+  period = middle(measured)
   regular = gaps.count(gap => {
     [(9, 11), (19, 21), (29, 31)].any(((low, high)) => low * period <= gap * 10 <= high * period)
   })
