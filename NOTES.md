@@ -22,7 +22,7 @@
 - A tie for blame goes to the work that took longer, and then to the one that ran first. That holds even if nothing grew, as when jobs that take turns all run in one frame.
 - Time that no named work covers is the own time of `(frame)`, which can be blamed like any other.
 - A cause covers all areas. Causes are listed by the time that they lost, and lettered as they're found: A to Z, a to z, and then `*`.
-- A beat is the median gap between a cause's last 32 hitches, where stutters in consecutive frames are one hitch, even across areas. At least four gaps, and three quarters of them all, have to be within a tenth of a beat of one, two or three beats.
+- A beat is the median gap between a cause's last 32 hitches, where stutters in consecutive frames are one hitch, even across areas. At least four gaps, and three quarters of them all, have to be within a tenth of a beat of one, two or three beats. A gap in which the clock went back or stood still is left out of the median, and counts as off the beat.
 - A frame is also broken if it holds an unreadable line, if its time goes back, or if it lacks its `frame` or `drawn` line. The latest 100 broken frames are listed.
 - Starts, ends and unreadable lines between frames are counted as stray, and break nothing.
 - A time is at most 2^56 microseconds. It may go back between frames, as it does when the game restarts.

@@ -59,7 +59,7 @@ pub fn Rhythm.add(edit self, frame_number: Size, start: Micros) {
 // Whether a hitch comes one, two or three beats after the one before, to within a tenth of a beat.
 spec fn keeps_beat(hitches: [Hitch], at: Int, period: Int) -> Bool {
   (hitches.get(at - 1), hitches.get(at)) is (some(earlier), some(later)) and any beats in 1..4 {
-    (later.start - earlier.start - beats * period).abs() * 10 <= period
+    (beats * 10 - 1) * period <= (later.start - earlier.start) * 10 <= (beats * 10 + 1) * period
   }
 }
 
@@ -73,21 +73,23 @@ pub fn Rhythm.beat(self) -> Micros? {
   }
 
   latest = @hitches.last_items(max_hitches)
-  var gaps = List<Micros>()
-  for at in 1..latest.size {
-    // The clock goes back when the game is restarted, and then the real gap isn't known.
-    gap = latest[at].start - latest[at - 1].start
-    if gap > 0 { gaps.push(gap) }
-  }
+  if latest.is_empty() { return none }
 
-  if gaps.is_empty() { return none }
+  // The clock goes back when the game is restarted. That gap has no length, and keeps no beat.
+  gaps = List.filled_by(latest.size - 1, at => latest[at + 1].start - latest[at].start)
+  lengths = gaps.filter(gap => gap > 0).map(gap => Micros(gap))
+  if lengths.is_empty() { return none }
 
-  period = median(gaps)
+  period = median(lengths)
   on_beat = gaps.count(gap => is_on_beat(gap, period))
+  spec later = range_list(1, latest.size)
+  prove gaps.map(gap => is_on_beat(gap, period)) == later.map(at => keeps_beat(latest, at, period))
+  prove on_beat == gaps.map(gap => is_on_beat(gap, period)).count(is_kept => is_kept)
+  prove on_beat == later.count(at => keeps_beat(latest, at, period))
   if on_beat >= min_gaps_on_beat and on_beat * 4 >= gaps.size * 3 { period } else { none }
 }
 
 // Regular work doesn't always cause a stutter, so a gap may skip a beat or two.
-fn is_on_beat(gap: Micros, period: Micros) -> Bool {
+fn is_on_beat(gap: Int, period: Micros) -> Bool {
   [1, 2, 3].any(beats => (gap - beats * period).abs() * 10 <= period)
 }
