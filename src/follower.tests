@@ -123,3 +123,16 @@ test "a failing disk neither loses nor repeats a line" {
   follower.catch_up(edit watcher)
   expect findings(watcher) == ["Save 41"] and watcher.broken_count == 0
 }
+
+test "a log on a share that dropped is read on once the share is back" {
+  var follower = Follower.new("game.log"), watcher = Monitor.new()
+  Fs.write_file("game.log", log_blaming("Save"))
+  follower.catch_up(edit watcher)
+  Disk.kill_process()  // Every open file stops working for good.
+  Fs.write_file("game.log", log_blaming("Save") + log_blaming("Load"))
+  for _ in 0..100 {
+    _ = follower.poll(edit watcher) catch _ {}
+  }
+
+  expect findings(watcher) == ["Save 41", "Load 82"]
+}
