@@ -136,3 +136,50 @@ test "a log on a share that dropped is read on once the share is back" {
 
   expect findings(watcher) == ["Save 41", "Load 82"]
 }
+
+type Change = appended | emptied | rotated
+type Trouble = nothing | one_failed_call | denied_for_a_while | open_files_die
+
+fn Follower.keep_trying(edit self, edit watcher: Monitor) {
+  for _ in 0..50 {
+    progress = @poll(edit watcher) catch _ { continue }
+    if progress is :caught_up { return }
+  }
+}
+
+test "once the log can be read again, every frame is read once" (steps: [(Change, Trouble); 5]) {
+  run_as_written()
+  var follower = Follower.new("game.log"), watcher = Monitor.new(), log = Playtest {}, drawn = 0
+  Fs.write_file("game.log", "")
+  follower.catch_up(edit watcher)
+  for (change, trouble) in steps {
+    if change is :rotated {
+      // Only the open file leads to these last lines.
+      if trouble is not :open_files_die {
+        io.append_lines("game.log", "0 frame camp\n9 drawn\n")
+        drawn += 1
+      }
+
+      io.rename("game.log", "old.log")
+    }
+
+    if change is not :appended { log.text.clear() }
+    log.draw(8, [("AI", 10)])
+    drawn += 8
+    Fs.write_file("game.log", log.text)
+    match trouble {
+      :nothing => {}
+      :one_failed_call => Fs.failing_calls = [0]
+      :open_files_die => Disk.kill_process()
+      :denied_for_a_while => {
+        Fs.denied = ["game.log"]
+        follower.keep_trying(edit watcher)
+        Fs.denied = []
+      }
+    }
+
+    follower.keep_trying(edit watcher)
+    expect watcher.timeline.frame_count == drawn
+    expect watcher.broken_count + watcher.stray_lines() == 0
+  }
+}
