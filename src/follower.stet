@@ -10,9 +10,17 @@ const chunks_per_poll = 8
 // This covers several lines, whose times won't be the same in another run of the game.
 const tail_size = 256
 
+// About a second of polls. Giving up on a file sooner could lose a rotated log's last lines.
+const failures_before_reopening = 20
+
 pub type Progress = caught_up | behind
 
-pub type Follower { pub readonly path: Path, file: io.File? = none, place: Place = Place {} }
+pub type Follower {
+  pub readonly path: Path,
+  file: io.File? = none,
+  place: Place = Place {},
+  failures_in_a_row: Size = 0,
+}
 
 // How far the file has been read.
 type Place {
@@ -25,6 +33,25 @@ pub fn Follower.new(take path: Path) -> Follower { Follower { path } }
 
 // Gives the monitor some of the lines that it hasn't seen. After a failure, it can be called again.
 pub fn Follower.poll(edit self, edit watcher: Monitor) -> Progress {
+  progress = @read_chunks(edit watcher) catch e {
+    @failures_in_a_row += 1
+    if @failures_in_a_row >= failures_before_reopening { @reopen() }
+    fail e
+  }
+
+  @failures_in_a_row = 0
+  progress
+}
+
+// An open file can fail for good, as when a share drops. The place is kept, since its tail will
+// show whether this is still the same log.
+fn Follower.reopen(edit self) {
+  _ = stat_log(@path)
+  @file = io.open(@path)
+  @failures_in_a_row = 0
+}
+
+fn Follower.read_chunks(edit self, edit watcher: Monitor) -> Progress {
   for _ in 0..chunks_per_poll {
     if not @read_chunk(edit watcher) and not @open_if_new(edit watcher) { return :caught_up }
   }
@@ -59,12 +86,8 @@ fn Place.next_line(edit self, edit bytes: List<u8>) -> Bool {
 
 // Returns false if the path still leads to the file that's open.
 fn Follower.open_if_new(edit self, edit watcher: Monitor) -> Bool {
-  current = io.stat(@path) else fail io.error(@path, :missing)
+  current = stat_log(@path)
   if @file is some(file) and file.stat().is_same_file(current) { return false }
-  if current.kind is :folder { fail io.error(@path, :is_folder) }
-
-  // Reading a pipe would freeze the screen until its writer had something to say.
-  if current.kind is not :file { fail io.error(@path, :not_file) }
 
   // The game may have added to the old file since it was last read, just before moving it aside.
   if @read_chunk(edit watcher) { return true }
@@ -77,4 +100,14 @@ fn Follower.open_if_new(edit self, edit watcher: Monitor) -> Bool {
 fn Follower.start_over(edit self, edit watcher: Monitor) {
   @place = Place {}
   watcher.restart_log()
+}
+
+// Fails unless the path leads to a plain file.
+fn stat_log(path: Path) -> system.Stat {
+  found = io.stat(path) else fail io.error(path, :missing)
+  if found.kind is :folder { fail io.error(path, :is_folder) }
+
+  // Reading a pipe would freeze the screen until its writer had something to say.
+  if found.kind is not :file { fail io.error(path, :not_file) }
+  found
 }
