@@ -106,6 +106,18 @@ test "a tall tree opens at the work that's blamed, and Tab lets it scroll" {
   expect screen.press("\t" + end).contains("Render")
 }
 
+test "the times of a long freeze aren't cut short" {
+  var screen = Screen.new()
+  screen.stutter("Load", 12_345)
+  expect screen.press("").contains("Load ◀ 1 12345.0 12345.0 0.0 +12345.0")
+}
+
+test "a long name doesn't push out the mark of blame" {
+  var screen = Screen.new()
+  screen.stutter("World/Tick/NavigationSystem::RebuildDirtyTiles", 30)
+  expect screen.press("").contains("… ◀ 1 30.0 30.0")
+}
+
 test "the graph marks stutters with their cause's letter, and zooms" {
   var screen = Screen.new()
   for culprit in ["Save", "Load", "Save"] { screen.stutter(culprit, 20) }
