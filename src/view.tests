@@ -118,6 +118,18 @@ test "a long name doesn't push out the mark of blame" {
   expect screen.press("").contains("… ◀ 1 30.0 30.0")
 }
 
+test "only names are ever cut short" (digits: u8, name_size: u8, depth: u8, spare_columns: u8) {
+  var screen = Screen.new(80 + Int(spare_columns) % 60)
+  screen.stutter("Save", 10)
+  _ = screen.render()
+
+  ms = 20 * 10.pow(Int(digits) % 11)
+  screen.stutter("Tick/".repeat(Int(depth) % 12) + "x".repeat(1 + Int(name_size) % 80), ms)
+  text = screen.press("")
+  expect text.contains(" ◀ 1 {ms}.0 {ms}.0 0.0 +{ms}.0")
+  expect text.contains(" 1 {wording.span((ms + 10) * 1ms)} {wording.span(ms * 1ms)} -")
+}
+
 test "the graph marks stutters with their cause's letter, and zooms" {
   var screen = Screen.new()
   for culprit in ["Save", "Load", "Save"] { screen.stutter(culprit, 20) }
