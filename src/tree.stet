@@ -6,6 +6,8 @@ import ./wording
 // Deeper rows show their depth as a number, so that their names stay in sight.
 const max_indent = 8
 
+pub const blame_mark = " ◀"
+
 pub table Column | title: Str {
   work           | "Work"
   calls          | "Calls"
@@ -45,7 +47,9 @@ pub fn rows(found: Stutter) -> List<Row> {
 pub fn cell(found: Stutter, row: Row, column: Column) -> Text {
   work = found.frame.work[row.position]
   match column {
-    :work => indent(row.depth) + work.name + if row.position == found.blamed { " ◀" } else { "" }
+    :work => indent(row.depth)
+      + work.name
+      + if row.position == found.blamed { blame_mark } else { "" }
     :calls => "{work.calls}"
     :total => wording.ms(row.total)
     :own => wording.ms(work.own)

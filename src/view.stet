@@ -6,6 +6,7 @@ import ./cause { CauseId }
 import ./dialogs
 import ./graph
 import ./report
+import ./stutter { Stutter }
 import ./tree
 import ./wording
 
@@ -20,18 +21,14 @@ const cause_columns = [
   ui.TableColumn { title: "", width: :fixed(1) },
   ui.TableColumn { title: "Cause" },
   ui.TableColumn { title: "Count", width: :fit, align: :right },
-  ui.TableColumn { title: "Worst", width: :fixed(9), align: :right },
-  ui.TableColumn { title: "Lost", width: :fixed(9), align: :right },
-  ui.TableColumn { title: "Beat", width: :fixed(14), align: :right },
+  ui.TableColumn { title: "Worst", width: :fit, align: :right },
+  ui.TableColumn { title: "Lost", width: :fit, align: :right },
+  ui.TableColumn { title: "Beat", width: :fit, align: :right },
 ]
 
 const tree_columns = tree.Column.all.map(column => match column {
   :work => ui.TableColumn { title: column.title }
-  else => ui.TableColumn {
-    title: column.title,
-    width: :fixed(max(column.title.size, 7)),
-    align: :right,
-  }
+  else => ui.TableColumn { title: column.title, width: :fit, align: :right }
 })
 
 // This runs again after every key or timer, so it changes the state only inside a handler.
@@ -156,11 +153,16 @@ fn cause_cell(state: App, id: CauseId, column: Size) {
   match column {
     0 => ui.label(graph.letter(id), style: graph.style(id))
     1 => ui.with_size(height: :fixed(1), (columns, _) => ui.label(fit_path(shown.path, columns)))
-    2 => ui.label("{shown.count}", align: :right)
-    3 => ui.label(wording.span(shown.worst.examples[0].frame.duration * 1us), align: :right)
-    4 => ui.label(wording.span(shown.lost), align: :right)
-    else => ui.label(wording.beat(shown) else "-", align: :right)
+    2 => number_cell("{shown.count}", 5)
+    3 => number_cell(wording.span(shown.worst.examples[0].frame.duration * 1us), 9)
+    4 => number_cell(wording.span(shown.lost), 9)
+    else => number_cell(wording.beat(shown) else "-", 14)
   }
+}
+
+// The padding keeps a column still until its numbers need more room.
+fn number_cell(number: Str, min_width: Size, style: Style = Style {}) {
+  ui.label(number.pad_start(min_width), style: style, align: :right)
 }
 
 // A path that's too long loses its outer names, since the innermost is the one that's blamed.
@@ -189,11 +191,27 @@ fn work_tree(edit state: App, shown: Choice) {
     tree_columns,
     rows.size,
     selected,
-    (row, column) => ui.label(
-      tree.cell(found, rows[row], tree.Column.all[column]),
-      style: if row == blamed_row { alarm } else { Style {} },
-      align: tree_columns[column].align,
-    ),
+    (row, column) => tree_cell(found, rows[row], tree.Column.all[column]),
   )
   if chosen != selected { state.choose_tree_row(chosen) }
+}
+
+fn tree_cell(found: Stutter, row: tree.Row, column: tree.Column) {
+  text = tree.cell(found, row, column)
+  is_blamed = row.position == found.blamed
+  style = if is_blamed { alarm } else { Style {} }
+  match column {
+    :work if is_blamed => blamed_name(text.trim_suffix(tree.blame_mark))
+    :work => ui.label(text)
+    else => number_cell(text, 7, style)
+  }
+}
+
+// A name that's too long is cut short to leave room for the mark.
+fn blamed_name(name: Str) {
+  ui.with_size(height: :fixed(1), (columns, _) => ui.row(() => {
+    room = max(columns - tui.display_width(tree.blame_mark), 0)
+    ui.label(name, style: alarm, width: :at_most(room))
+    ui.label(tree.blame_mark, style: alarm)
+  }))
 }
