@@ -120,7 +120,13 @@ pub fn OpenFrame.new(take heading: Heading) -> OpenFrame {
   OpenFrame { now: heading.start, heading, work: [Work { name: root_name, parent: none }] }
 }
 
-fn OpenFrame.innermost(self) -> Size { @running.last()?.position else root }
+fn OpenFrame.innermost(self) -> Size {
+  // While nothing is running, time goes to the frame itself.
+  claim if @running.is_empty() { @work[result].parent is none }
+  claim if @running.last() is some(latest) { result == latest.position }
+
+  @running.last()?.position else root
+}
 
 spec fn own_time(work: [Work], at: Int) -> Int { work.get(at)?.own else 0 }
 
