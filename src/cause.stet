@@ -15,10 +15,10 @@ pub type Worst { pub readonly examples: List<Stutter> }
 
 fn Worst.new(take first: Stutter) -> Worst { Worst { examples: [first] } }
 
-// A stutter may be missing only if the list is full of others that are at least as long.
+// A stutter may be missing only if the list has ten others that are at least as long.
 spec fn Worst.accounts_for(self, found: Stutter) -> Bool {
   (any kept in @examples { identical(kept, found) })
-    or (@examples.size == max_examples
+    or (@examples.size == 10
       and every kept in @examples { kept.frame.duration >= found.frame.duration })
 }
 
