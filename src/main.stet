@@ -14,6 +14,9 @@ import ./monitor { Monitor }
 import ./source { Source }
 import ./view
 
+// Nothing in the program can change or remove a file that's already there.
+claim never uses files except [files.read, io.make_folders, io.save_new]
+
 // Follows a game's log of nested work, and shows which work makes its frames stutter.
 data Options {
   log: cli.File?,
