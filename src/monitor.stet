@@ -73,6 +73,13 @@ pub fn Monitor.new(threshold: Threshold = Threshold {}) -> Monitor {
 pub fn Monitor.add_line(edit self, line: [u8]) {
   spec open = (old @assembler).open_frame()
 
+  // The assembler gets each line once, and nothing else happens to the frame that it's building.
+  claim Assembler.add.calls.size == 1 and Assembler.restart never called
+  claim before Assembler.add(_, parsed) { parsed == event.parse(line) }
+
+  // Every broken frame is counted, even one that never began.
+  claim if Assembler.add returned some(:broken(_)) { @broken_count == old @broken_count + 1 }
+
   // A line that doesn't fit in its frame has that frame counted as broken.
   claim if open is some(current) {
     @broken_count == old @broken_count + if fits(current, event.parse(line)) { 0 } else { 1 }
@@ -103,6 +110,9 @@ pub fn Monitor.add_line(edit self, line: [u8]) {
 pub fn Monitor.restart_log(edit self) {
   claim identical(@baselines, old @baselines) and identical(@causes, old @causes)
   claim identical(@whole_frames, old @whole_frames) and @assembler.open_frame() is none
+
+  // A frame that the old log left unfinished is counted as broken.
+  claim @broken_count == old @broken_count + Int((old @assembler).open_frame() is not none)
 
   if @assembler.restart() is some(outcome) { @add_outcome(outcome) }
 }
