@@ -27,6 +27,10 @@ pub spec fn Rhythm.covers(self, frame_number: Int) -> Bool {
   any hitch in @hitches { hitch.first_frame <= frame_number <= hitch.last_frame }
 }
 
+pub spec fn Rhythm.has_hitch_from(self, frame_number: Int, start: Int) -> Bool {
+  any hitch in @hitches { hitch.first_frame == frame_number and hitch.start == start }
+}
+
 pub fn Rhythm.new() -> Rhythm { Rhythm {} }
 
 // An area's first frames are judged late, so stutters may come out of order.

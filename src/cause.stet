@@ -70,6 +70,17 @@ pub type Cause {
     @rhythm.covers(number) == any each in @stutters { each.frame.heading.number == number }
   }
 
+  // Each hitch is timed by the start of its first frame.
+  claim every number: Size {
+    every start: Size {
+      if @rhythm.has_hitch_from(number, start) {
+        any each in @stutters {
+          each.frame.heading.number == number and each.frame.heading.start == start
+        }
+      }
+    }
+  }
+
 pub fn Cause.new(take first: Stutter) -> Cause {
   claim identical(result.stutters, [old first])
 
