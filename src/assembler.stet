@@ -52,7 +52,7 @@ pub spec fn fits(open: OpenFrame, line: Line) -> Bool {
 }
 
 // Whether `after` is the same frame as `before`, once it has taken in this line.
-spec fn carries_on(before: OpenFrame, line: Line, after: OpenFrame) -> Bool {
+pub spec fn carries_on(before: OpenFrame, line: Line, after: OpenFrame) -> Bool {
   :event(time, happened) = line else return identical(after, before)
   after.heading == before.heading
     and after.now == time

@@ -1,9 +1,9 @@
 // Everything that has been learned from the log so far.
-import ./assembler { Assembler, Broken, Outcome, fits }
+import ./assembler { Assembler, Broken, Outcome, carries_on, fits }
 import ./baseline { Baseline, Threshold, recent }
 import ./cause { Cause, CauseId }
 import ./event { Micros }
-import ./frame { Frame }
+import ./frame { Frame, charges_innermost }
 import ./stutter { Stutter }
 import ./timeline { Timeline }
 import ./verdicts { are_verdicts, seen_in }
@@ -73,7 +73,7 @@ pub fn Monitor.new(threshold: Threshold = Threshold {}) -> Monitor {
 pub fn Monitor.add_line(edit self, line: [u8]) {
   spec open = (old @assembler).open_frame()
 
-  // The assembler gets each line once, and nothing else happens to the frame that it's building.
+  // The assembler gets each line once.
   claim Assembler.add.calls.size == 1 and Assembler.restart never called
   claim before Assembler.add(_, parsed) { parsed == event.parse(line) }
 
@@ -83,6 +83,13 @@ pub fn Monitor.add_line(edit self, line: [u8]) {
   // A line that doesn't fit in its frame has that frame counted as broken.
   claim if open is some(current) {
     @broken_count == old @broken_count + if fits(current, event.parse(line)) { 0 } else { 1 }
+  }
+
+  // While its lines fit, a frame stays open until it's drawn.
+  claim if open is some(current)
+      and fits(current, event.parse(line))
+      and event.parse(line) is not :event(_, :drawn) {
+    @assembler.open_frame() is some(after) and carries_on(current, event.parse(line), after)
   }
 
   // Only the last line of a whole frame can change a baseline or a cause.
@@ -99,6 +106,7 @@ pub fn Monitor.add_line(edit self, line: [u8]) {
       and identical(@whole_frames, old @whole_frames + [whole])
       and whole.heading == current.heading
       and whole.duration == time - current.heading.start
+      and charges_innermost(current, time, whole.work)
   } else {
     identical(@whole_frames, old @whole_frames)
   }
