@@ -45,6 +45,8 @@ proof fn most_frames_are_ordinary(frames: [Frame], threshold: Threshold) {
   claim ordinary_frames(frames, threshold).size * 2 >= frames.size
 
   spec usual = median_duration(frames)
+
+  // Half of the frames take no longer than the median, and none of those is a stutter.
   prove frames.count(each => each.duration <= usual) * 2 >= frames.size
   prove frames.count(each => not threshold.is_passed(each.duration, usual))
     >= frames.count(each => each.duration <= usual)
