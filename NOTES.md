@@ -4,6 +4,11 @@
 - **What does the game's log look like?** SPEC.md gives no format, so README.md defines one: lines of text from one thread, timed in microseconds. Only src/event.stet knows its spelling.
 - **How slow is a stutter?** SPEC.md doesn't say. Here it's a frame that takes at least 50% longer, and at least 4 ms longer, than is usual in its area. Both are options.
 - **Is a lasting slowdown a stutter?** Here it is only at first. Once it fills more than half of an area's last 120 whole frames, it's what is usual there.
+- **Should waiting for the display be blamed?** Here it's work like any other. If AI grows by 5 ms and misses the display's turn, the wait grows by 12 ms and gets the blame, as SPEC.md's largest increase. The alternative is to name the waits, and never blame them.
+- **Should a freeze in a brief area be caught?** Here an area needs 30 whole frames, so three 2-second frames in a doorway are only graphed. The alternative is a fixed limit for areas that aren't learned yet.
+- **What's usual for work that runs in only some frames?** Here it's 0 unless the work runs in most ordinary frames, so physics that runs in every third frame can be blamed without having grown. The alternative, its median when it does run, would excuse it.
+- **Are stutters a few frames apart one hitch?** Here only consecutive ones are, so slow, quick, slow every 3 seconds has no beat. The alternative is to join those within some short time.
+- **How many areas can a game have?** Each keeps its last 120 frames for good, which is about 3 MB with 100 pieces of work in a frame, or 1 GB for 300 areas. The alternative is to forget old areas, and learn them again.
 
 ## Rules that always hold
 1. Time spent in a child task is never also charged as its parent's own time, and none of a frame's time goes missing.
@@ -28,6 +33,7 @@
 - A time is at most 2^56 microseconds. It may go back between frames, as it does when the game restarts.
 - A line is read once its newline is written, and a frame isn't broken just because the rest of it hasn't arrived.
 - The log has to be a file, not a pipe. It's read from its start, and again if it's emptied or replaced. A replaced log is first read to its end. Findings and frame numbers carry on across that.
+- A line number, in a report or the list of broken frames, is in the log as it was when that frame was read, even if it has since been emptied or replaced.
 - A log that's missing or can't be read is tried again for as long as the monitor runs. After about a second of failures it's opened afresh, and read on from the same place if the bytes just before that are unchanged.
 - The graph remembers 65,536 frames. A bar over about six times the usual frame time is cut off with ▲.
 - Until the user chooses a stutter, the screen follows the worst one of the costliest cause. Within half a second of that changing, `s` only chooses the new stutter, and a second `s` saves it.

@@ -40,7 +40,7 @@ Each bar is the longest of its frames. Below it, a letter is a stutter's cause a
 | ← → | Step through the cause's worst stutters |
 | Enter | Give the tree the whole screen, or undo that |
 | Esc | Go back to showing the costliest cause |
-| s | Save this stutter for a bug report, as stutters/frame-N.txt |
+| s | Save this stutter for a bug report, as stutters/frame-N.txt. If it has only just appeared, press again |
 | + - | Zoom the graph |
 | b | List the broken frames, and what broke them |
 | ? | List the keys |
@@ -70,12 +70,13 @@ Each begins with the time, in whole microseconds. `frame` begins a frame and nam
 - Once an area has 30 whole frames, each of them is judged exactly once. It's a stutter just when it's over the median by both the percentage and the extra time. That's the median of the area's last 120 whole frames as it arrives, or for the first 30, of those 30.
 - So in such an area, a frame that's that much slower than every other is always caught, and one that isn't that much slower than any other never is. At up to 240 frames a second, the defaults catch a frame that takes twice the usual time.
 - A stutter's usual costs are the median own times of the work with the same path, counting 0 where it didn't run. They come from the frames that it was judged against, leaving out those that are slow enough to be stutters by the same median.
-- Each stutter is counted once, under the one cause that has the path of the work that's blamed. A cause's count and lost time cover just its own stutters. Its examples are among those, and it drops one only when its list is full of others that are at least as long.
-- A cause's stutters in consecutive frames are one hitch, in whatever order they're judged. Finding a beat from the hitches' times is only tested.
-- Saving never overwrites a file, and succeeds only if the report was written. That it's the stutter on the screen is only tested.
+- Each stutter is counted once, under the one cause that has the path of the work that's blamed. A cause's count and lost time cover just its own stutters. Its examples are among those, and it drops one only when it has ten others that are at least as long.
+- A cause's stutters in consecutive frames are one hitch, in whatever order they're judged, which begins when its first frame does.
+- A beat is reported only if at least four of the gaps between the last 32 hitches, and three quarters of them all, are within a tenth of a beat of one, two or three beats. That a beat is found when there is one is only tested.
+- Nothing in the program overwrites a file, and saving succeeds only if the report was written. That it's the stutter on the screen is only tested.
 
 ## What's only tested
-The proofs begin once a line has been parsed, and end at the monitor's findings. Reading the options, following the file, parsing lines, breaking ties, a cause's list of areas, the graph, the screen and a report's wording are only tested.
+The proofs begin once a line has been parsed, and end at the monitor's findings. Reading the options, following the file, parsing lines, breaking ties, a cause's list of areas, the list of broken frames, the graph, the screen and a report's wording are only tested.
 
 The whole monitor is also compared with a plain model, on generated logs that mix areas, frames that are judged late, hitches of several frames, and damage. They have to agree on the causes, worst examples, beats, broken frames and each frame's bar in the graph.
 
