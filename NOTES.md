@@ -1,14 +1,7 @@
 # Notes
 
 ## Open questions
-- **What does the game's log look like?** SPEC.md gives no format, so README.md defines one: lines of text from one thread, timed in microseconds. Only src/event.stet knows its spelling.
-- **How slow is a stutter?** SPEC.md doesn't say. Here it's a frame that takes at least 50% longer, and at least 4 ms longer, than is usual in its area. Both are options.
-- **Is a lasting slowdown a stutter?** Here it is only at first. Once it fills more than half of an area's last 120 whole frames, it's what is usual there.
-- **Should waiting for the display be blamed?** Here it's work like any other. If AI grows by 5 ms and misses the display's turn, the wait grows by 12 ms and gets the blame, as SPEC.md's largest increase. The alternative is to name the waits, and never blame them.
-- **Should a freeze in a brief area be caught?** Here an area needs 30 whole frames, so three 2-second frames in a doorway are only graphed. The alternative is a fixed limit for areas that aren't learned yet.
-- **What's usual for work that runs in only some frames?** Here it's 0 unless the work runs in most ordinary frames, so physics that runs in every third frame can be blamed without having grown. The alternative, its median when it does run, would excuse it.
-- **Are stutters a few frames apart one hitch?** Here only consecutive ones are, so slow, quick, slow every 3 seconds has no beat. The alternative is to join those within some short time.
-- **How many areas can a game have?** Each keeps its last 120 frames for good, which is about 3 MB with 100 pieces of work in a frame, or 1 GB for 300 areas. The alternative is to forget old areas, and learn them again.
+None.
 
 ## Rules that always hold
 1. Time spent in a child task is never also charged as its parent's own time, and none of a frame's time goes missing.
@@ -21,11 +14,13 @@
 
 ## Other rules
 - An area's usual frame time is the median of its last 120 whole frames. Those that aren't stutters are its ordinary frames.
+- A lasting slowdown is a stutter only at first. Once it fills more than half of those 120 frames, it's what is usual there.
 - An area's frames are judged once it has 30 whole ones, including those first 30. Until then they're only graphed.
 - A piece of work is known by its whole path. Its runs in one frame are added up.
 - Its usual cost is its median own time in the ordinary frames, counting 0 where it didn't run.
 - A tie for blame goes to the work that took longer, and then to the one that ran first. That holds even if nothing grew, as when jobs that take turns all run in one frame.
 - Time that no named work covers is the own time of `(frame)`, which can be blamed like any other.
+- Waiting for the display is work like any other, so it gets the blame if it grew most.
 - A cause covers all areas. Causes are listed by the time that they lost, and lettered as they're found: A to Z, a to z, and then `*`.
 - A beat is the median gap between a cause's last 32 hitches, where stutters in consecutive frames are one hitch, even across areas. At least four gaps, and three quarters of them all, have to be within a tenth of a beat of one, two or three beats. A gap in which the clock went back or stood still is left out of the median, and counts as off the beat.
 - A frame is also broken if it holds an unreadable line, if its time goes back, or if it lacks its `frame` or `drawn` line. The latest 100 broken frames are listed.

@@ -63,6 +63,8 @@ Have the game's main thread append lines like these to a file, in UTF-8:
 
 Each begins with the time, in whole microseconds. `frame` begins a frame and names its area, and `drawn` ends it. Put the whole game loop between those two, since time between frames isn't measured. A name is the rest of its line. Leave ids and counts out of names, or the work will look new in every frame.
 
+An area is never forgotten, and keeps its last 120 whole frames. That takes about 30 KB of memory for each piece of work in a frame, so with 100 of those an area costs about 3 MB, and 300 areas cost 1 GB.
+
 ## What's proved
 - Each moment of a frame is charged to the innermost running work and to nothing else, so the own times add up to exactly the frame's time. Merging repeated calls, and the totals that include children, are tested against a model.
 - No work's own time grew more than that of the work that's blamed. If any work's own time grew, work that didn't grow is never blamed.
