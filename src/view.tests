@@ -2,20 +2,23 @@ import io
 import system { FakeDisk, FakeLog }
 import tasks
 import ./monitor { Monitor }
-import ./samples { Playtest }
+import ./samples { Cost, Playtest }
 
 with Fs, Disk, FileInfo, FileControl = FakeDisk.new(), Log = FakeLog.new()
 
 // The view, running with no terminal.
 type Screen { state: App, session: ui.Session, log: Playtest = Playtest {} }
 
-// The log begins with 40 ordinary frames.
-fn Screen.new(columns: Int = 80, rows: Int = 24) -> Screen {
-  var screen = Screen {
+fn Screen.with_empty_log(columns: Int = 80, rows: Int = 24) -> Screen {
+  Screen {
     state: App.new("game.log", "bugs", Monitor.new()),
     session: ui.Session.new((columns, rows)),
   }
+}
 
+// The log begins with 40 ordinary frames.
+fn Screen.new(columns: Int = 80, rows: Int = 24) -> Screen {
+  var screen = Screen.with_empty_log(columns, rows)
   screen.log.draw(40, [("Update/AI", 2), ("Render", 8)])
   screen
 }
@@ -54,6 +57,22 @@ test "causes are listed by the time that they lost, with their beats" {
   expect text.contains("6 stutters")
   (_, below) = text.cut_text("Update > AI 5 40.0 ms 150.0 ms every 130.0 ms")
   expect below is some(rest) and rest.contains("Save 1 100.0 ms 90.0 ms -")
+}
+
+test "slow frames up to three apart are one jerk, which has a beat" {
+  (slow, row) = each(
+    ([50, 52][..], "Paths 20 50.0 ms 600.0 ms every 3.0 s"),
+    ([50, 53, 56][..], "Paths 30 50.0 ms 900.0 ms every 3.0 s"),
+    ([50, 54][..], "Paths 20 50.0 ms 600.0 ms -"),
+  )
+  var screen = Screen.with_empty_log()
+  for number in 1..=1470 {
+    var costs: List<Cost> = [("Render", 20)]
+    if slow.has(number % 147) { costs.push(("Paths", 30)) }
+    screen.log.draw(1, costs)
+  }
+
+  expect screen.press("").contains(row)
 }
 
 test "a long path keeps its innermost names" {
