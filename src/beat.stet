@@ -8,24 +8,44 @@ const max_hitches = 32
 // With fewer gaps than this, chance alone would often look like a beat.
 const min_gaps_on_beat = 4
 
-// Stutters in consecutive frames, which a player feels as one.
+// A chain of stutters that are so close together that a player feels them as one.
 type Hitch { start: Micros, first_frame: Size, last_frame: Size }
 
 // The hitches are in the order of their frames. Old ones are kept, since they're among the latest
 // again if frames that are judged late join the newer ones together.
-pub type Rhythm { hitches: List<Hitch> = [] }
-  claim every hitch in @hitches { hitch.first_frame <= hitch.last_frame }
+pub type Rhythm {
+  hitches: List<Hitch> = [],
 
-  // Stutters in consecutive frames are never counted as two hitches.
+  // The frame number of every stutter that has been added. Only proofs keep these.
+  frames: ProofOnly<List<Size>> = proof_only([]),
+}
+  // Every stutter is in a hitch, and every hitch begins and ends with a stutter.
+  claim every number in @frames {
+    any hitch in @hitches { hitch.first_frame <= number <= hitch.last_frame }
+  }
+  claim every hitch in @hitches {
+    hitch.first_frame <= hitch.last_frame
+      and @frames.has(hitch.first_frame)
+      and @frames.has(hitch.last_frame)
+  }
+
+  // Stutters that are up to 3 frames apart are never counted as two hitches.
   claim every later in 0..@hitches.size {
     every earlier in 0..later {
-      @hitches[earlier].last_frame + 1 < @hitches[later].first_frame
+      @hitches[earlier].last_frame + 3 < @hitches[later].first_frame
     }
   }
 
-pub spec fn Rhythm.covers(self, frame_number: Int) -> Bool {
-  any hitch in @hitches { hitch.first_frame <= frame_number <= hitch.last_frame }
+  // No hitch goes on across a longer pause.
+  claim every hitch in @hitches {
+    every number in hitch.first_frame..hitch.last_frame { stutters_soon_after(@frames, number) }
+  }
+
+spec fn stutters_soon_after(frames: [Size], number: Int) -> Bool {
+  any next in frames { number < next <= number + 3 }
 }
+
+pub spec fn Rhythm.has_stutter(self, frame_number: Size) -> Bool { @frames.has(frame_number) }
 
 pub spec fn Rhythm.has_hitch_from(self, frame_number: Int, start: Int) -> Bool {
   any hitch in @hitches { hitch.first_frame == frame_number and hitch.start == start }
@@ -36,7 +56,7 @@ pub fn Rhythm.new() -> Rhythm { Rhythm {} }
 // An area's first frames are judged late, so stutters may come out of order.
 pub fn Rhythm.add(edit self, frame_number: Size, start: Micros) {
   claim every number: Size {
-    @covers(number) == (number == frame_number or (old self).covers(number))
+    @has_stutter(number) == (number == frame_number or (old self).has_stutter(number))
   }
 
   // A hitch starts when its first frame does.
@@ -46,6 +66,7 @@ pub fn Rhythm.add(edit self, frame_number: Size, start: Micros) {
     }
   }
 
+  @frames = proof_only(@frames + [frame_number])
   at = @hitches.partition_point(hitch => hitch.last_frame < frame_number)
   var last_frame = frame_number
   if @hitches.get(at)?.first_frame is some(next) {

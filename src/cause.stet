@@ -67,7 +67,7 @@ pub type Cause {
 
   // Its hitches are made of just these stutters.
   claim every number: Size {
-    @rhythm.covers(number) == any each in @stutters { each.frame.heading.number == number }
+    @rhythm.has_stutter(number) == any each in @stutters { each.frame.heading.number == number }
   }
 
   // Each hitch is timed by the start of its first frame.

@@ -83,10 +83,10 @@ pub fn findings(all: [Example]) -> List<Finding> {
   })
 }
 
-// A hitch begins at each of a cause's stutters that doesn't come straight after another.
+// A hitch begins at each of a cause's stutters that has no other in the three frames before it.
 pub fn hitch_starts(blamed: [Example]) -> List<Int> {
   numbers = Set.of(blamed.map(each => each.number))
-  firsts = blamed.filter(each => not numbers.has(each.number - 1))
+  firsts = blamed.filter(each => not [1, 2, 3].any(back => numbers.has(each.number - back)))
   firsts.sorted_by(each => each.number).map(each => each.start)
 }
 

@@ -27,7 +27,7 @@ type Game { rng: random.Rng, log: Playtest = Playtest {}, played: List<Played> =
 fn Game.play_scene(edit self) {
   home = @rng.below(2)
   culprit = paths[@rng.below(paths.size)]
-  period = 2 + @rng.below(6)
+  period = 2 + @rng.below(8)
   hitch_frames = [1, 1, 2, 3][@rng.below(4)]
   away_odds = [2, 6, 50][@rng.below(3)]
   if @rng.below(4) == 0 { @log.now = 0 }  // The game restarts.
