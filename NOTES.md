@@ -11,6 +11,7 @@ None.
 5. A cause's worst stutters are never dropped for milder ones.
 6. What I save is the stutter on my screen, and saving it never overwrites a file.
 7. What the monitor finds doesn't depend on how the log was cut into writes.
+8. A cause's hitches don't depend on the order in which its stutters are judged.
 
 ## Other rules
 - An area's usual frame time is the median of its last 120 whole frames. Those that aren't stutters are its ordinary frames.
@@ -22,7 +23,7 @@ None.
 - Time that no named work covers is the own time of `(frame)`, which can be blamed like any other.
 - Waiting for the display is work like any other, so it gets the blame if it grew most.
 - A cause covers all areas. Causes are listed by the time that they lost, and lettered as they're found: A to Z, a to z, and then `*`.
-- A beat is the median gap between a cause's last 32 hitches, where stutters in consecutive frames are one hitch, even across areas. At least four gaps, and three quarters of them all, have to be within a tenth of a beat of one, two or three beats. A gap in which the clock went back or stood still is left out of the median, and counts as off the beat.
+- A beat is the median gap between a cause's last 32 hitches. At least four gaps, and three quarters of them all, have to be within a tenth of a beat of one, two or three beats. A gap in which the clock went back or stood still is left out of the median, and counts as off the beat.
 - A frame is also broken if it holds an unreadable line, if its time goes back, or if it lacks its `frame` or `drawn` line. The latest 100 broken frames are listed.
 - Starts, ends and unreadable lines between frames are counted as stray, and break nothing.
 - A time is at most 2^56 microseconds. It may go back between frames, as it does when the game restarts.

@@ -34,6 +34,8 @@ A terminal monitor for playtests. It follows a game's log of nested work, graphs
 
 Each bar is the longest of its frames. Below it, a letter is a stutter's cause and × is a broken frame. *Lost* adds up how much longer than usual a cause's stutters took. In the tree, times are in milliseconds, *Own* leaves out children, and ◀ marks the blame.
 
+*Beat* is the time from one hitch to the next. Two of a cause's stutters whose frame numbers differ by 3 or less are in one hitch, whatever lies between them, and a chain of them is one hitch too. So a cause that never pauses for longer is one long hitch, with no beat. Counts, lost time and examples go by stutters.
+
 | Key | What it does |
 |-|-|
 | ↑ ↓ | Choose a cause, or after Tab, a row of the tree |
@@ -73,7 +75,7 @@ An area is never forgotten, and keeps its last 120 whole frames. That takes abou
 - So in such an area, a frame that's that much slower than every other is always caught, and one that isn't that much slower than any other never is. At up to 240 frames a second, the defaults catch a frame that takes twice the usual time.
 - A stutter's usual costs are the median own times of the work with the same path, counting 0 where it didn't run. They come from the frames that it was judged against, leaving out those that are slow enough to be stutters by the same median.
 - Each stutter is counted once, under the one cause that has the path of the work that's blamed. A cause's count and lost time cover just its own stutters. Its examples are among those, and it drops one only when it has ten others that are at least as long.
-- A cause's stutters in consecutive frames are one hitch, in whatever order they're judged, which begins when its first frame does.
+- A cause's hitches are just the chains of its stutters that are up to 3 frames apart, in whatever order they're judged. Each begins when its first frame does.
 - A beat is reported only if at least four of the gaps between the last 32 hitches, and three quarters of them all, are within a tenth of a beat of one, two or three beats. That a beat is found when there is one is only tested.
 - Nothing in the program overwrites a file, and saving succeeds only if the report was written. That it's the stutter on the screen is only tested.
 
@@ -82,4 +84,4 @@ The proofs begin once a line has been parsed, and end at the monitor's findings.
 
 The whole monitor is also compared with a plain model, on generated logs that mix areas, frames that are judged late, hitches of several frames, and damage. They have to agree on the causes, worst examples, beats, broken frames and each frame's bar in the graph.
 
-Indexes and arithmetic that aren't proved safe are checked at run time, and so is the rule that no frame is added to a cause's hitches twice.
+Indexes and arithmetic that aren't proved safe are checked at run time.

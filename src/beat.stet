@@ -8,6 +8,9 @@ const max_hitches = 32
 // With fewer gaps than this, chance alone would often look like a beat.
 const min_gaps_on_beat = 4
 
+// Stutters whose frame numbers differ by no more than this are in one hitch.
+const max_frames_apart = 3
+
 // A chain of stutters that are so close together that a player feels them as one.
 type Hitch { start: Micros, first_frame: Size, last_frame: Size }
 
@@ -67,18 +70,18 @@ pub fn Rhythm.add(edit self, frame_number: Size, start: Micros) {
   }
 
   @frames = proof_only(@frames + [frame_number])
-  at = @hitches.partition_point(hitch => hitch.last_frame < frame_number)
-  var last_frame = frame_number
-  if @hitches.get(at)?.first_frame is some(next) {
-    if next <= frame_number { panic("no frame is judged twice") }
-    if next == frame_number + 1 { last_frame = @hitches.remove(at).last_frame }
+
+  // The stutter joins whichever hitches are within its reach, on either side.
+  from = @hitches.partition_point(hitch => hitch.last_frame < frame_number - max_frames_apart)
+  to = @hitches.partition_point(hitch => hitch.first_frame <= frame_number + max_frames_apart)
+  var joined = Hitch { start, first_frame: frame_number, last_frame: frame_number }
+  if from < to {
+    if @hitches[from].first_frame < frame_number { joined = @hitches[from] }
+    joined.last_frame = max(@hitches[to - 1].last_frame, frame_number)
   }
 
-  if edit @hitches.get(at - 1) is some(previous) and previous.last_frame + 1 == frame_number {
-    previous.last_frame = last_frame
-  } else {
-    @hitches.insert(at, Hitch { start, first_frame: frame_number, last_frame })
-  }
+  @hitches.remove_range(from, to)
+  @hitches.insert(from, joined)
 }
 
 // Whether a hitch comes one, two or three beats after the one before, to within a tenth of a beat.

@@ -78,11 +78,24 @@ test "slow frames in a row are one hitch, in whatever order they're judged" {
   expect rhythm.beat() == 4_000_000
 }
 
+test "a stutter that's judged late may fall inside a hitch" {
+  var rhythm = Rhythm.new()
+  for number in [50, 53, 51] { rhythm.add(number, number * 1000) }
+  expect rhythm.hitches == [Hitch { start: 50_000, first_frame: 50, last_frame: 53 }]
+}
+
+test "a cause that never pauses is one long hitch, with no beat" {
+  apart = each(1..=4)
+  var rhythm = Rhythm.new()
+  for turn in 0..100 { rhythm.add(turn * apart, turn * 100_000) }
+  expect rhythm.beat() == if apart <= 3 { none } else { 100_000 }
+}
+
 test "older hitches count again when late frames join the newer ones into one" {
   var rhythm = Rhythm.new()
   for turn in 0..4 { rhythm.add(turn * 200, turn * 4_000_000) }
-  for first in [0, 1] {
-    for at in first..80 by 2 { rhythm.add(800 + at, 16_000_000 + at * 40_000) }
+  for first in [0, 2] {
+    for at in first..160 by 4 { rhythm.add(800 + at, 16_000_000 + at * 40_000) }
   }
 
   expect rhythm.beat() == 4_000_000

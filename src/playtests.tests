@@ -168,11 +168,22 @@ test "the made-up playtests reach the hard cases" {
       if hitches < cause.count { reached.add("a long hitch") }
       if cause.areas.size == 3 { reached.add("every area") }
       for at, late in blamed {
-        if blamed[..at].any(each => each.number == late.number + 1) { reached.add("a late join") }
+        distances = blamed[..at].map(each => each.number - late.number)
+        if distances.has(1) { reached.add("a late join") }
+        if distances.filter(distance => distance > 0).min() == 3 {
+          reached.add("a late join over a pause")
+        }
       }
     }
   }
 
-  expect reached.keys().sorted()
-    == ["a beat", "a late join", "a long hitch", "every area", "no beat", "old hitches"]
+  expect reached.keys().sorted() == [
+    "a beat",
+    "a late join",
+    "a late join over a pause",
+    "a long hitch",
+    "every area",
+    "no beat",
+    "old hitches",
+  ]
 }
