@@ -2,6 +2,8 @@
 import ./event { Micros }
 import ./median { median }
 
+part proofs/beat
+
 // Only the latest hitches count, so a beat that begins late in a playtest is still found.
 const max_hitches = 32
 
@@ -82,6 +84,17 @@ pub fn Rhythm.add(edit self, frame_number: Size, start: Micros) {
 
   @hitches.remove_range(from, to)
   @hitches.insert(from, joined)
+}
+
+// The same stutters make the same hitches, in whatever order they were added.
+pub proof fn order_of_judging_is_irrelevant(a: Rhythm, b: Rhythm) {
+  require every number: Size { a.has_stutter(number) == b.has_stutter(number) }
+
+  claim a.hitches.map(hitch => (hitch.first_frame, hitch.last_frame))
+    == b.hitches.map(hitch => (hitch.first_frame, hitch.last_frame))
+
+  hitches_agree(a, b, a.hitches.size)
+  hitches_agree(b, a, b.hitches.size)
 }
 
 // Whether a hitch comes one, two or three beats after the one before, to within a tenth of a beat.
