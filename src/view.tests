@@ -206,6 +206,28 @@ test "b lists the broken frames" {
   expect text.contains("1 broken") and text.contains("×") and not text.contains("Bats")
 }
 
+test "a freeze in an area with too few frames is told of, until it's judged" {
+  var screen = Screen.with_empty_log()
+  screen.log.draw(100, [("Render", 16)])
+  screen.log.draw(3, [("Render", 2000)], "doorway")
+  for words in ["frame doorway", "start Load", "drawn"] { screen.log.log(words) }
+  screen.log.draw(100, [("Render", 16)])
+  var text = screen.press("")
+  expect text.contains("204 frames 0 stutters 1 broken 3 unjudged following")
+  expect text.contains("No stutters yet, but 3 frames are unjudged. Press b to see where.")
+  text = screen.press("b")
+  expect text.contains("Frame 104 in doorway, line 415: Load started and didn't end")
+  expect text.contains("doorway: 3 frames, the longest is frame 101 at 2.0 s")
+
+  screen.log.draw(26, [("Render", 16)], "doorway")
+  expect screen.press("").contains("230 frames 0 stutters 1 broken 29 unjudged following")
+  screen.log.draw(1, [("Render", 16)], "doorway")
+  text = screen.press("")
+  expect text.contains("231 frames 3 stutters 1 broken following")
+  expect text.contains("Frame 104 in doorway")
+  expect not text.contains("doorway:") and not text.contains("unjudged")
+}
+
 test "? lists the keys, and q still quits" {
   var screen = Screen.new()
   expect screen.press("?").contains("Zoom the graph")
