@@ -52,6 +52,18 @@ pub fn stutters(playtest: [Played], percent: Int, extra: Int) -> List<Example> {
   found
 }
 
+pub data Waiting { area: Text, count: Int, longest: Int, longest_number: Int }
+
+// Returns the areas whose frames haven't been judged, in the order in which they're listed.
+pub fn waiting(playtest: [Played]) -> List<Waiting> {
+  longest_first = playtest.filter(each => each.is_whole).sorted_by(each => -each.duration())
+  areas = longest_first.group_by(each => each.area).map((area, here) => {
+    Waiting { area, count: here.size, longest: here[0].duration(), longest_number: here[0].number }
+  })
+
+  areas.filter(each => each.count < 30)
+}
+
 fn compare(slow: Played, usual_duration: Int, ordinary: [Played]) -> Example {
   costs = slow.own.map((path, own) => {
     Cost { path, own, usual: middle(ordinary.map(each => each.own.get(path) else 0)) }

@@ -1,6 +1,7 @@
 import io
 import system { FakeDisk, FakeLog }
 import tasks
+import ./model { Played }
 import ./monitor { Monitor }
 import ./samples { Cost, Playtest }
 
@@ -226,6 +227,57 @@ test "a freeze in an area with too few frames is told of, until it's judged" {
   expect text.contains("231 frames 3 stutters 1 broken following")
   expect text.contains("Frame 104 in doorway")
   expect not text.contains("doorway:") and not text.contains("unjudged")
+}
+
+// Some frames in a row. They're drawn from few areas and times, so that those often repeat.
+data Visit { area: u8, frames: u8, ms: u8, is_whole: Bool }
+
+// Returns the frames that were drawn.
+fn Screen.visit(edit self, visits: [Visit]) -> List<Played> {
+  var played = List<Played>()
+  for visit in visits {
+    (area, ms) = ("room {visit.area % 24}", 10.pow(1 + Int(visit.ms) % 3))
+    for _ in 0..[1, 1, 2, 14, 29][visit.frames % 5] {
+      played.push(Played {
+        number: played.size + 1,
+        area,
+        start: @log.now,
+        own: Map.of_pairs([("", ms * 1000)]),
+        is_whole: visit.is_whole,
+      })
+
+      @log.log("frame {area}")
+      @log.now += ms * 1000
+      if not visit.is_whole { @log.log("end AI") }
+      @log.log("drawn")
+    }
+  }
+
+  played
+}
+
+test "the screen accounts for every frame that isn't judged" (visits: [Visit; 30], spare_rows: u8) {
+  var screen = Screen.with_empty_log(80, 12 + Int(spare_rows) % 40)
+  waiting = model.waiting(screen.visit(visits))
+  count = waiting.sum(area => area.count)
+  top_line = screen.render().text().lines()[0]
+  expect top_line.contains("unjudged") == (count > 0)
+  if count > 0 { expect top_line.contains(" {count} unjudged") }
+
+  _ = screen.press("b")
+  text = screen.render().text()
+  listed = text.lines().filter(line => line.contains("the longest is"))
+  for at, line in listed {
+    each = waiting[at]
+    longest = "frame {each.longest_number} at {wording.span(each.longest * 1us)}"
+    expect line.contains("{each.area}: {each.count} frame") and line.contains(longest)
+  }
+
+  left_out = waiting.size - listed.size
+  expect listed.is_empty() == waiting.is_empty()
+  expect text.contains("No room") == (left_out > 0)
+  if left_out > 0 { expect text.contains("No room for {left_out} more area") }
+  expect text.contains("AI ended without a start") == visits.any(visit => not visit.is_whole)
 }
 
 test "? lists the keys, and q still quits" {
