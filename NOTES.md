@@ -12,11 +12,12 @@ None.
 6. What I save is the stutter on my screen, and saving it never overwrites a file.
 7. What the monitor finds doesn't depend on how the log was cut into writes.
 8. A cause's hitches don't depend on the order in which its stutters are judged.
+9. Every frame that's counted is exactly one of broken, judged and unjudged.
 
 ## Other rules
 - An area's usual frame time is the median of its last 120 whole frames. Those that aren't stutters are its ordinary frames.
 - A lasting slowdown is a stutter only at first. Once it fills more than half of those 120 frames, it's what is usual there.
-- An area's frames are judged once it has 30 whole ones, including those first 30. Until then they're only graphed.
+- `b` gives an unjudged area's longest frame, or the earliest of those on a tie. Areas go by that frame, longest and then earliest first. If some don't fit, it says how many.
 - A piece of work is known by its whole path. Its runs in one frame are added up.
 - Its usual cost is its median own time in the ordinary frames, counting 0 where it didn't run.
 - A tie for blame goes to the work that took longer, and then to the one that ran first. That holds even if nothing grew, as when jobs that take turns all run in one frame.

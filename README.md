@@ -36,6 +36,8 @@ Each bar is the longest of its frames. Below it, a letter is a stutter's cause a
 
 *Beat* is the time from one hitch to the next. Two of a cause's stutters whose frame numbers differ by 3 or less are in one hitch, whatever lies between them, and a chain of them is one hitch too. So a cause that never pauses for longer is one long hitch, with no beat. Counts, lost time and examples go by stutters.
 
+An area's frames are judged once it has 30 whole ones, including those first 30. Until then the top line counts them as *unjudged*, and `b` shows the longest in each area, so look there for a freeze in a place that the player only passed through.
+
 | Key | What it does |
 |-|-|
 | ↑ ↓ | Choose a cause, or after Tab, a row of the tree |
@@ -44,7 +46,7 @@ Each bar is the longest of its frames. Below it, a letter is a stutter's cause a
 | Esc | Go back to showing the costliest cause |
 | s | Save this stutter for a bug report, as stutters/frame-N.txt. If it has only just appeared, press again |
 | + - | Zoom the graph |
-| b | List the broken frames, and what broke them |
+| b | List the broken frames and what broke them, and the areas that have unjudged frames |
 | ? | List the keys |
 | q | Quit |
 

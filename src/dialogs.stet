@@ -3,7 +3,7 @@ import extra/term_ui as ui
 import extra/tui { Style }
 import ./app { App }
 import ./assembler { Broken }
-import ./monitor { Monitor }
+import ./monitor { Monitor, UnjudgedArea }
 import ./wording
 
 const keys = [
@@ -14,7 +14,7 @@ const keys = [
   ("Esc", "Go back to showing the costliest cause"),
   ("s", "Save this stutter for a bug report"),
   ("+ -", "Zoom the graph"),
-  ("b", "List the broken frames"),
+  ("b", "List the broken and unjudged frames"),
   ("q", "Quit"),
 ]
 
@@ -27,10 +27,13 @@ pub fn show(edit state: App) {
       key_list()
       closing_keys(edit state, '?')
     })
-    some(:broken_frames) => ui.dialog("broken", "Broken frames", :percent(95), :percent(70), () => {
-      broken_list(state.monitor)
-      closing_keys(edit state, 'b')
-    })
+    some(:broken_frames) => {
+      title = if state.monitor.unjudged_count > 0 { "Broken and unjudged" } else { "Broken" }
+      ui.dialog("broken", "{title} frames", :percent(95), :percent(70), () => {
+        broken_and_unjudged(state.monitor)
+        closing_keys(edit state, 'b')
+      })
+    }
   }
 }
 
@@ -51,9 +54,20 @@ fn key_list() {
   }
 }
 
+// The broken frames can be scrolled, so they give up as much as half of the rows to the areas.
+fn broken_and_unjudged(watcher: Monitor) {
+  ui.with_size((columns, rows) => {
+    broken_list(watcher)
+    if watcher.unjudged_count > 0 {
+      broken_rows = min(1 + watcher.latest_broken.size, rows / 2)
+      unjudged_list(watcher.unjudged_areas(), columns, rows - broken_rows)
+    }
+  })
+}
+
 fn broken_list(watcher: Monitor) {
   count = watcher.latest_broken.size
-  if count == 0 { return ui.label("None so far.") }
+  if count == 0 { return ui.label("None so far are broken.") }
 
   intro = "The latest {count} of {watcher.broken_count}. All are left out of the baseline."
   ui.label(intro, style: Style { dim: true })
@@ -63,4 +77,28 @@ fn broken_list(watcher: Monitor) {
 fn describe(broken: Broken) -> Text {
   place = if broken.area is some(area) { " in {area}" } else { "" }
   "Frame {broken.number}{place}, line {broken.line_number}: {wording.flaw(broken.flaw)}"
+}
+
+fn unjudged_list(areas: [UnjudgedArea], columns: Size, rows: Size) {
+  intro = "These areas aren't judged until they have {monitor.frames_to_learn} whole frames."
+  ui.label(intro, style: Style { dim: true })
+
+  // One row goes to the intro, and another to saying how many are left out, if any are.
+  listed = areas.first_items(if areas.size < rows { areas.size } else { max(rows - 2, 0) })
+  for area in listed { unjudged_row(area, columns) }
+
+  left_out = areas.size - listed.size
+  if left_out > 0 {
+    ui.label("No room for {left_out.with_noun("more area", "more areas")}.")
+  }
+}
+
+// A name that's too long is cut short to leave room for the numbers.
+fn unjudged_row(area: UnjudgedArea, columns: Size) {
+  longest = "frame {area.longest_number} at {wording.span(area.longest * 1us)}"
+  numbers = ": {area.frame_count.with_noun("frame", "frames")}, the longest is {longest}"
+  ui.row(() => {
+    ui.label(area.name, width: :at_most(max(columns - tui.display_width(numbers), 0)))
+    ui.label(numbers)
+  })
 }

@@ -43,7 +43,7 @@ test "it waits for the log, and follows it while the game writes" {
   while_running(() => {
     expect screen_soon().contains("waiting for the log")
     Fs.write_file("game.log", short_log().first_bytes(1000))
-    expect screen_soon().contains("0 stutters  following")
+    expect screen_soon().contains("0 stutters  14 unjudged  following")
     Fs.write_file("game.log", short_log())
     expect screen_soon().contains("Campfire")
   })

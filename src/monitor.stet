@@ -13,10 +13,14 @@ pub const frames_to_learn = 30
 
 const max_broken_kept = 100
 
+// An area that has whole frames, but too few for them to be judged.
+pub data UnjudgedArea { name: Text, frame_count: Size, longest: Micros, longest_number: Size }
+
 pub type Monitor {
   pub readonly causes: List<Cause> = [],
   pub readonly timeline: Timeline = Timeline.new(),
   pub readonly broken_count: Size = 0,
+  pub readonly unjudged_count: Size = 0,
   pub readonly latest_broken: Deque<Broken> = Deque(),  // The newest is first.
   pub readonly area: Text? = none,                      // Where the latest whole frame was drawn.
   threshold: Threshold,
@@ -139,6 +143,26 @@ pub fn Monitor.usual_duration(self) -> Micros? {
   if known.frames.size < frames_to_learn { none } else { known.usual_duration() }
 }
 
+// Areas go by their longest frames, with the longest and then the earliest first.
+pub fn Monitor.unjudged_areas(self) -> List<UnjudgedArea> {
+  var areas = @baselines.filter_map((_, known) => as_unjudged(known))
+  areas.sort_by(area => (-area.longest, area.longest_number))
+  areas
+}
+
+fn as_unjudged(known: Baseline) -> UnjudgedArea? {
+  if known.frames.size >= frames_to_learn { return none }
+
+  // Of frames that are equally long, this is the earliest.
+  at = try known.frames.map(each => each.duration).find_max_by(duration => duration)
+  UnjudgedArea {
+    name: known.area,
+    frame_count: known.frames.size,
+    longest: known.frames[at].duration,
+    longest_number: known.frames[at].heading.number,
+  }
+}
+
 fn Monitor.add_outcome(edit self, take outcome: Outcome) {
   // A broken frame is counted, and has no effect on any baseline or cause.
   claim if old outcome is :broken(_) {
@@ -166,6 +190,9 @@ fn Monitor.add_whole(edit self, take whole: Frame) {
   area = whole.heading.area
   edit known = @baselines.get_or_insert_by(area, () => Baseline.new(area))
   known.add(whole)
+  if known.frames.size < frames_to_learn { @unjudged_count += 1 }
+  if known.frames.size == frames_to_learn { @unjudged_count -= frames_to_learn - 1 }
+
   stutters = new_stutters(known, @threshold, proof_only(seen_in(@whole_frames, area)))
   spec due = stutters
   for done, found in take stutters {

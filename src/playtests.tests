@@ -1,8 +1,8 @@
 // Compares the whole monitor with the plain model, on logs of made-up playtests.
 import random
 import ./baseline { Threshold }
-import ./model { Cost, Example, Finding, Played }
-import ./monitor { Monitor }
+import ./model { Cost, Example, Finding, Played, Waiting }
+import ./monitor { Monitor, UnjudgedArea }
 import ./samples { Playtest }
 import ./stutter { Stutter }
 
@@ -120,6 +120,11 @@ fn findings_of(watcher: Monitor) -> List<Finding> {
   })
 }
 
+fn waiting_of(area: UnjudgedArea) -> Waiting {
+  UnjudgedArea { name, frame_count, longest, longest_number } = area
+  Waiting { area: name, count: frame_count, longest, longest_number }
+}
+
 // Returns the stutters that the monitor and the model agree on.
 fn check_playtest(seed: u64, percent: Int, extra: Duration) -> List<Example> {
   var game = Game { rng: random.new(seed) }, watcher = Monitor.new(Threshold { percent, extra })
@@ -135,6 +140,10 @@ fn check_playtest(seed: u64, percent: Int, extra: Duration) -> List<Example> {
   broken = game.played.filter(each => not each.is_whole).map(each => each.number)
   expect watcher.broken_count == broken.size
   expect watcher.latest_broken.map(each => Int(each.number)) == broken.last_items(100).reversed()
+
+  waiting = model.waiting(game.played)
+  expect watcher.unjudged_count == waiting.sum(area => area.count)
+  expect watcher.unjudged_areas().map(waiting_of) == waiting
 
   // The graph shows the verdict on every frame, and not just on the worst.
   blamed = Map.of(stutters, each => (each.number, each.blamed))

@@ -62,6 +62,11 @@ fn header(state: App) {
     ui.label(state.monitor.stutter_count().with_noun("stutter", "stutters"))
     broken = state.monitor.broken_count
     if broken > 0 { ui.label("{broken} broken", style: warning) }
+    unjudged = state.monitor.unjudged_count
+    if unjudged > 0 {
+      ui.label("{unjudged.with_commas()} unjudged", style: warning)
+    }
+
     stray = state.monitor.stray_lines()
     if stray > 0 {
       ui.label(stray.with_noun("stray line", "stray lines"), style: warning)
@@ -99,8 +104,7 @@ fn graph_panel(edit state: App) {
 }
 
 fn stutter_browser(edit state: App) {
-  shown = state.shown()
-    else return ui.panel("Causes", height: :fill, () => ui.label("No stutters yet.", style: muted))
+  shown = state.shown() else return empty_cause_list(state.monitor.unjudged_count)
 
   ui.with_size((_, rows) => {
     if not state.is_tree_enlarged {
@@ -115,6 +119,15 @@ fn stutter_browser(edit state: App) {
   if ui.is_pressed(:enter, help: "tree") { state.toggle_tree() }
   if ui.is_pressed(:escape) { state.go_back() }
   if ui.is_pressed(:char('s'), help: "save") { state.last_save = save(edit state, shown) }
+}
+
+fn empty_cause_list(unjudged_count: Size) {
+  ui.panel("Causes", height: :fill, () => {
+    if unjudged_count == 0 { return ui.label("No stutters yet.", style: muted) }
+
+    frames_are = unjudged_count.with_noun("frame is", "frames are")
+    ui.text("No stutters yet, but {frames_are} unjudged. Press b to see where.", style: warning)
+  })
 }
 
 fn save(edit state: App, shown: Choice) -> SaveResult {

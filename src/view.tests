@@ -229,6 +229,12 @@ test "a freeze in an area with too few frames is told of, until it's judged" {
   expect not text.contains("doorway:") and not text.contains("unjudged")
 }
 
+test "a long name doesn't push out an unjudged area's numbers" {
+  var screen = Screen.new()
+  screen.log.draw(1, [("Load", 2000)], "Levels/Keep/".repeat(10))
+  expect screen.press("b").contains("…: 1 frame, the longest is frame 41 at 2.0 s")
+}
+
 // Some frames in a row. They're drawn from few areas and times, so that those often repeat.
 data Visit { area: u8, frames: u8, ms: u8, is_whole: Bool }
 
