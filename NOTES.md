@@ -32,6 +32,7 @@ None.
 - The log has to be a file, not a pipe. It's read from its start, and again if it's emptied or replaced. A replaced log is first read to its end. Findings and frame numbers carry on across that.
 - A line number, in a report or the list of broken frames, is in the log as it was when that frame was read, even if it has since been emptied or replaced.
 - A log that's missing or can't be read is tried again for as long as the monitor runs. After about a second of failures it's opened afresh, and read on from the same place if the bytes just before that are unchanged.
+- Counts that don't fit on the top line, and the log's status, go on a line below it.
 - The graph remembers 65,536 frames. A bar over about six times the usual frame time is cut off with ▲.
 - Until the user chooses a stutter, the screen follows the worst one of the costliest cause. Within half a second of that changing, `s` only chooses the new stutter, and a second `s` saves it.
 - A stutter that the user has chosen stays on the screen until they choose again. If ten worse ones arrive, it's titled "Outranked".

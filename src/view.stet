@@ -15,6 +15,7 @@ const muted = Style { dim: true }
 const warning = Style { color: :yellow }
 const alarm = Style { color: :red, bold: true }
 
+const header_gap = 2
 const max_cause_rows = 8
 
 const cause_columns = [
@@ -55,32 +56,60 @@ fn footer(edit state: App) {
   }
 }
 
+type HeaderItem = (Text, Style)
+
+// Items that don't fit on the top line go below it, so that no count is cut short.
 fn header(state: App) {
-  ui.row(gap: 2, padding: (1, 0), () => {
-    ui.label(state.log_name, style: bold, width: :fill)
-    ui.label(state.monitor.timeline.frame_count.with_noun("frame", "frames"))
-    ui.label(state.monitor.stutter_count().with_noun("stutter", "stutters"))
-    broken = state.monitor.broken_count
-    if broken > 0 { ui.label("{broken} broken", style: warning) }
-    unjudged = state.monitor.unjudged_count
-    if unjudged > 0 {
-      ui.label("{unjudged.with_commas()} unjudged", style: warning)
-    }
-
-    stray = state.monitor.stray_lines()
-    if stray > 0 {
-      ui.label(stray.with_noun("stray line", "stray lines"), style: warning)
-    }
-
-    match state.status {
-      :following => ui.label("following", style: Style { color: :green })
-      :catching_up => ui.label("catching up", style: warning)
-      :waiting => ui.label("waiting for the log", style: warning)
-      :failing(_) => ui.label("retrying", style: alarm)
-    }
+  items = header_items(state)
+  ui.with_size(height: :fit, (columns, _) => {
+    on_top = fitting_count(items, columns)
+    header_row(state.log_name, items[..on_top])
+    if on_top < items.size { header_row("", items[on_top..]) }
   })
 
   if state.status is :failing(reason) { ui.text("Can't read the log: {reason}", style: alarm) }
+}
+
+fn header_items(state: App) -> List<HeaderItem> {
+  watcher = state.monitor
+  var items: List<HeaderItem> = [
+    (watcher.timeline.frame_count.with_noun("frame", "frames"), Style {}),
+    (watcher.stutter_count().with_noun("stutter", "stutters"), Style {}),
+  ]
+
+  (broken, unjudged, stray) = (watcher.broken_count, watcher.unjudged_count, watcher.stray_lines())
+  if broken > 0 { items.push(("{broken} broken", warning)) }
+  if unjudged > 0 { items.push(("{unjudged.with_commas()} unjudged", warning)) }
+  if stray > 0 {
+    items.push((stray.with_noun("stray line", "stray lines"), warning))
+  }
+
+  items.push(match state.status {
+    :following => ("following", Style { color: :green })
+    :catching_up => ("catching up", warning)
+    :waiting => ("waiting for the log", warning)
+    :failing(_) => ("retrying", alarm)
+  })
+
+  items
+}
+
+fn header_row(title: Str, items: [HeaderItem]) {
+  ui.row(gap: header_gap, padding: (1, 0), () => {
+    ui.label(title, style: bold, width: :fill)
+    for (text, style) in items { ui.label(text, style: style) }
+  })
+}
+
+// How many of the items fit in a `header_row`, beside its padding and one column of its title.
+fn fitting_count(items: [HeaderItem], columns: Size) -> Size {
+  var width = 3
+  for at, (text, _) in items {
+    width += header_gap + tui.display_width(text)
+    if width > columns { return at }
+  }
+
+  items.size
 }
 
 fn graph_panel(edit state: App) {

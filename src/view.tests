@@ -235,6 +235,15 @@ test "a long name doesn't push out an unjudged area's numbers" {
   expect screen.press("b").contains("…: 1 frame, the longest is frame 41 at 2.0 s")
 }
 
+test "a crowded top line cuts short neither a count nor the status" {
+  var screen = Screen.new(each(60..=90))
+  screen.log.draw(29, [("Load", 20)], "doorway")
+  screen.log.text.add("0 drawn\njunk\n".repeat(100))
+  expect screen.press("")
+    .contains("169 frames 0 stutters 100 broken 29 unjudged 100 stray lines following ╭")
+  expect screen.render().text().lines()[0].contains("29 unjudged")
+}
+
 // Some frames in a row. They're drawn from few areas and times, so that those often repeat.
 data Visit { area: u8, frames: u8, ms: u8, is_whole: Bool }
 
