@@ -58,6 +58,36 @@ test "a log that's written afresh is read from its start, whether it's shorter o
   expect findings(watcher) == ["Save 41", "{culprit} 83"] and watcher.broken_count == 1
 }
 
+test "a log that's emptied while the game keeps its place loses no frame" {
+  var follower = Follower.new("game.log"), watcher = Monitor.new(), log = Playtest {}
+  log.draw(100, [("Render", 16)])
+  for hole in [0, 600_000] {
+    Fs.write_file("game.log", "\0".repeat(hole) + log.text)
+    follower.catch_up(edit watcher)
+  }
+
+  expect watcher.timeline.frame_count == 200 and watcher.broken_count + watcher.stray_lines() == 0
+}
+
+fn watch(log: Str) -> Monitor {
+  var follower = Follower.new("game.log"), watcher = Monitor.new()
+  Fs.write_file("game.log", log)
+  follower.catch_up(edit watcher)
+  watcher
+}
+
+test "a comment of more than 65,536 bytes breaks its frame" {
+  one_more = each("", "#", " ", "\r", "\0")
+  watcher = watch("0 frame camp\n{"#".repeat(65_536)}{one_more}\n9 drawn\n")
+  expect watcher.timeline.frame_count == 1 and watcher.broken_count == one_more.size
+}
+
+test "an overlong line between frames is one stray line, whatever it begins with" {
+  line = each("", "# ", "0 frame ") + "x".repeat(600_000)
+  watcher = watch("{line}\n0 frame camp\n9 drawn\n")
+  expect watcher.stray_lines() == 1 and watcher.broken_count == 0 and watcher.area == "camp"
+}
+
 test "a log that's written afresh is noticed when only its times differ" {
   var follower = Follower.new("game.log"), watcher = Monitor.new()
   for start in [1, 2] {

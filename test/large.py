@@ -1,11 +1,13 @@
 #!/usr/bin/env python3
-"""Runs large and odd logs through the built program, $PROGRAM, and checks the report it saves.
+"""Runs large and odd logs through the built program, $PROGRAM, and checks what it finds.
 
 An argument multiplies the length of the long playtest.
 """
+import contextlib
 import fcntl
 import os
 import pty
+import re
 import select
 import struct
 import subprocess
@@ -26,12 +28,36 @@ def frame(names, cost, nested=False, area="camp"):
     return f"0 frame {area}\n{before}0 start {last}\n{cost} end {last}\n{after}{cost} drawn\n"
 
 
+def words(output):
+    """Returns the words in the program's output, with one space between each."""
+    return b" ".join(re.sub(rb"\x1b\[[0-9;?]*[A-Za-z]", b" ", output).split())
+
+
 def wait_for(keyboard, text):
     seen, deadline = b"", time.monotonic() + 120
-    while text not in seen:
+    while text not in words(seen):
         assert time.monotonic() < deadline, f"it didn't show {text}"
         if select.select([keyboard], [], [], 1)[0]:
-            seen = seen[-100:] + os.read(keyboard, 65536)
+            seen = seen[-500:] + os.read(keyboard, 65536)
+        else:
+            os.write(keyboard, b"\x0c")  # Only changes are drawn, until Ctrl-L asks for it all.
+
+
+@contextlib.contextmanager
+def watching(log, *options):
+    """Runs the program on a terminal of its own, and removes the log afterwards."""
+    keyboard, terminal = pty.openpty()
+    fcntl.ioctl(terminal, termios.TIOCSWINSZ, struct.pack("4H", 24, 80, 0, 0))
+    command = [os.environ["PROGRAM"], log, *options]
+    program = subprocess.Popen(command, stdin=terminal, stdout=terminal)
+    os.close(terminal)
+    try:
+        yield keyboard
+    finally:
+        program.kill()
+        program.wait()
+        os.close(keyboard)
+        log.unlink()
 
 
 def check(name, pieces, expected):
@@ -40,23 +66,13 @@ def check(name, pieces, expected):
         file.writelines(pieces)
         file.write(frame(["Done"], 1, area="THE-END"))
 
-    keyboard, terminal = pty.openpty()
-    fcntl.ioctl(terminal, termios.TIOCSWINSZ, struct.pack("4H", 24, 80, 0, 0))
     started = time.monotonic()
-    command = [os.environ["PROGRAM"], log, "--reports", name]
-    program = subprocess.Popen(command, stdin=terminal, stdout=terminal)
-    os.close(terminal)
-    try:
+    with watching(log, "--reports", name) as keyboard:
         wait_for(keyboard, b"THE-END")
         read = time.monotonic()
         os.write(keyboard, b"\x1b[Ds")  # ← chooses the stutter that has just appeared.
         wait_for(keyboard, b"Saved")
         print(f"{name}: read in {read - started:.2f} s, saved in {time.monotonic() - read:.2f} s")
-    finally:
-        program.kill()
-        program.wait()
-        os.close(keyboard)
-        log.unlink()
 
     [report] = Path(name).iterdir()
     assert expected in report.read_text(encoding="utf-8"), name
@@ -75,3 +91,16 @@ for name, nested in [("wide", False), ("deep", True)]:
 calm = frame(["Render"], 16000) * 2
 check("causes", (calm + frame([job], 50000 + at) for at, job in enumerate(jobs)), "Job 19999 ◀")
 check("junk", [calm * 20, "x" * 50_000_000 + "\n", frame(["Save"], 50000)], "Save ◀")
+
+# The log is emptied while the game is 300 MB into it, and then gets one line that's as long.
+emptied = Path("emptied.log")
+ordinary = frame(["Render"], 16000).encode()
+with emptied.open("wb", buffering=0) as game, watching(emptied) as keyboard:
+    game.write(ordinary * 100)
+    wait_for(keyboard, b"100 frames 0 stutters following")
+    game.truncate(0)
+    game.seek(300_000_000)
+    game.write(ordinary * 100)
+    wait_for(keyboard, b"200 frames 0 stutters following")
+    game.writelines([b"x" * 1_000_000] * 300 + [b"\n", ordinary])
+    wait_for(keyboard, b"201 frames 0 stutters 1 stray line following")
