@@ -1,5 +1,6 @@
 import system { FakeDisk }
 import tasks
+import ./frame { Flaw }
 import ./samples { Playtest }
 
 with Fs, Disk, FileInfo, FileControl = FakeDisk.new()
@@ -34,6 +35,44 @@ test "it doesn't matter how the log is cut into writes" (sizes: List<u8>) {
   }
 
   expect findings(watcher) == ["Café 41"] and watcher.broken_count + watcher.stray_lines() == 0
+}
+
+table Length | bytes: Int {
+  nothing    | 0
+  short      | 3
+  under      | 65_535
+  at_limit   | 65_536
+  over       | 65_537
+  far_over   | 140_000
+}
+
+// How many zeros come before a line, how long blanks then make it, and where a write ends in each.
+data Padding { zeros: Length, size: Length, cut_in_zeros: Length, cut_in_line: Length }
+
+test "only a line's length after its zeros matters, wherever it's cut" (paddings: [Padding; 3]) {
+  run_as_written()
+  var log = "", cuts = List<Int>()
+  for padding in paddings {
+    log.add("0 frame camp\n")
+    cuts.push(log.size + min(padding.cut_in_zeros.bytes, padding.zeros.bytes))
+    log.add("\0".repeat(padding.zeros.bytes))
+
+    // The zero in this name isn't at the start of a line, even if it's at the start of a write.
+    line = "0 start \0AI".pad_end(padding.size.bytes)
+    cuts.append([log.size + "0 start ".size, log.size + min(padding.cut_in_line.bytes, line.size)])
+    log.add("{line}\n9 end \0AI\n9 drawn\n")
+  }
+
+  var follower = Follower.new("game.log"), watcher = Monitor.new()
+  for written in cuts.sorted() + [log.size] {
+    Fs.write_file("game.log", log[..written])
+    follower.catch_up(edit watcher)
+  }
+
+  overlong = [2, 1, 0].filter(at => paddings[at].size.bytes > 65_536)
+  expect watcher.timeline.frame_count == 3 and watcher.stray_lines() == 0
+  expect watcher.latest_broken.map(broken => (Int(broken.line_number), broken.flaw))
+    == overlong.map(at => (at * 4 + 2, Flaw.unreadable_line))
 }
 
 test "a log from Windows is read, even a byte at a time" {
