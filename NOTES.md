@@ -10,7 +10,7 @@ None.
 4. A frame is compared only with ordinary frames from its own area.
 5. A cause's worst stutters are never dropped for milder ones.
 6. What I save is the stutter on my screen, and saving it never overwrites a file.
-7. What the monitor finds doesn't depend on how the log was cut into writes.
+7. What the monitor finds doesn't depend on how the log was cut into writes, even within zero bytes or an overlong line.
 8. A cause's hitches don't depend on the order in which its stutters are judged.
 9. Every frame that's counted is exactly one of broken, judged and unjudged.
 
@@ -28,7 +28,8 @@ None.
 - A frame is also broken if it holds an unreadable line, if its time goes back, or if it lacks its `frame` or `drawn` line. The latest 100 broken frames are listed.
 - Starts, ends and unreadable lines between frames are counted as stray, and break nothing.
 - A time is at most 2^56 microseconds. It may go back between frames, as it does when the game restarts.
-- A line is read once its newline is written, and a frame isn't broken just because the rest of it hasn't arrived.
+- A carriage return or a byte order mark counts toward a line's 65,536 bytes.
+- A line is read once its newline is written, even if it's overlong, and a frame isn't broken just because the rest of it hasn't arrived.
 - The log has to be a file, not a pipe. It's read from its start, and again if it's emptied or replaced. A replaced log is first read to its end. Findings and frame numbers carry on across that.
 - A line number, in a report or the list of broken frames, is in the log as it was when that frame was read, even if it has since been emptied or replaced.
 - A log that's missing or can't be read is tried again for as long as the monitor runs. After about a second of failures it's opened afresh, and read on from the same place if the bytes just before that are unchanged.

@@ -67,6 +67,8 @@ Have the game's main thread append lines like these to a file, in UTF-8:
 
 Each begins with the time, in whole microseconds. `frame` begins a frame and names its area, and `drawn` ends it. Put the whole game loop between those two, since time between frames isn't measured. A name is the rest of its line. Leave ids and counts out of names, or the work will look new in every frame.
 
+Zero bytes at the start of a line are skipped, so you can empty the log while the game keeps its place in it. After those, a line with more than 65,536 bytes before its newline is one unreadable line, even if it's a comment. Memory doesn't grow with the length of either.
+
 An area is never forgotten, and keeps its last 120 whole frames. That takes about 30 KB of memory for each piece of work in a frame, so with 100 of those an area costs about 3 MB, and 300 areas cost 1 GB.
 
 ## What's proved

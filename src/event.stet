@@ -11,11 +11,16 @@ pub type Event =
 
 pub type Line = event(time: Micros, Event) | comment | unreadable
 
+// This counts every byte before the newline.
+pub const max_line_bytes = 65_536
+
 const blanks = ascii_set(" \t")
 const byte_order_mark: [u8; 3] = [0xef, 0xbb, 0xbf]
 
 // A blank line counts as a comment.
 pub fn parse(bytes: [u8]) -> Line {
+  if bytes.size > max_line_bytes { return :unreadable }
+
   trimmed = (bytes.strip_prefix(byte_order_mark) else bytes).trim()
   if trimmed.is_empty() or trimmed.starts_with("#") { return :comment }
 

@@ -1,8 +1,8 @@
 // Follows a log file as it grows, and as a restarted game empties or replaces it.
 import io
-import streams { LineReader }
 import system
 import ./monitor { Monitor }
+import ./open_line { OpenLine }
 
 // A chunk is at most 256 KB, so keys are still answered while a long log is being read.
 const chunks_per_poll = 8
@@ -25,8 +25,8 @@ pub type Follower {
 // How far the file has been read.
 type Place {
   offset: Size = 0,
-  tail: List<u8> = [],                                  // The bytes just before `offset`.
-  lines: LineReader = LineReader.new(system.no_limit),  // It holds any half-written line.
+  tail: List<u8> = [],              // The bytes just before `offset`.
+  line: OpenLine = OpenLine.new(),  // What has come since the last newline.
 }
 
 pub fn Follower.new(take path: Path) -> Follower { Follower { path } }
@@ -71,17 +71,26 @@ fn Follower.read_chunk(edit self, edit watcher: Monitor) -> Bool {
     return true
   }
 
-  var fresh = copy bytes[@place.tail.size..]
+  fresh = bytes[@place.tail.size..]
   if fresh.is_empty() { return false }
 
   @place.offset += fresh.size
   @place.tail = bytes.last_items(tail_size)
-  while @place.next_line(edit fresh) { watcher.add_line(@place.lines.line()) }
+  @place.add_lines(fresh, edit watcher)
   true
 }
 
-fn Place.next_line(edit self, edit bytes: List<u8>) -> Bool {
-  @lines.next_from_buffer(edit bytes, false) catch _ { panic("lines have no limit") }
+// Gives the monitor each line that these bytes finish.
+fn Place.add_lines(edit self, bytes: [u8], edit watcher: Monitor) {
+  var rest = bytes
+  while rest.find('\n') is some(end) {
+    @line.add(rest[..end])
+    watcher.add_line(@line.kept)
+    @line.clear()
+    rest = rest[end + 1..]
+  }
+
+  @line.add(rest)
 }
 
 // Returns false if the path still leads to the file that's open.
