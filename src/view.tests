@@ -73,7 +73,8 @@ test "slow frames up to three apart are one jerk, which has a beat" {
     screen.log.draw(1, costs)
   }
 
-  expect screen.press("").contains(row)
+  text = screen.press("")
+  expect text.contains(row) and not text.contains("Runs in")
 }
 
 test "a long path keeps its innermost names" {
@@ -179,6 +180,38 @@ test "the costliest cause is shown first, and its report has its own totals and 
   expect screen.press("s").contains("Saved bugs/frame-51.txt")
   expect io.read_text("bugs/frame-51.txt")
     .contains("So far:  5 stutters in camp, losing 150.0 ms\nBeat:    every 130.0 ms\n")
+}
+
+// Physics runs in every third frame, and in every 60th, AI takes `slow_ai_ms`.
+fn Screen.with_steady_physics(slow_ai_ms: Int) -> Screen {
+  var screen = Screen.with_empty_log()
+  for number in 1..=600 {
+    var costs: List<Cost> = [("AI", if number % 60 == 0 { slow_ai_ms } else { 2 }), ("Render", 14)]
+    if number % 3 == 0 { costs.push(("Physics", 6)) }
+    screen.log.draw(1, costs)
+  }
+
+  screen
+}
+
+test "blame on work that runs in only some frames comes with a remark" {
+  (keys, number, remark) = each(
+    ("s", 60, "Runs in 19 of 59 ordinary frames, at 6.0 ms"),
+    (right + "s", 120, "Runs in 38 of 118 ordinary frames, at 6.0 ms"),
+  )
+  var screen = Screen.with_steady_physics(7)
+  text = screen.press(keys)
+  expect text.contains("10 stutters") and text.contains("A Physics 10 27.0 ms")
+  expect text.contains("Physics ◀ 1 6.0 6.0 0.0 +6.0") and text.contains(remark)
+  saved = io.read_text("bugs/frame-{number}.txt")
+  expect saved.contains("6.0 ms of its own, usually 0.0 ms") and saved.contains(remark)
+}
+
+test "there's no remark on such work if it isn't blamed" {
+  var screen = Screen.with_steady_physics(12)
+  text = screen.press("s")
+  expect text.contains("A AI 10 32.0 ms") and not text.contains("Runs in")
+  expect not io.read_text("bugs/frame-60.txt").contains("Runs in")
 }
 
 test "the screen follows the player into a new area, and counts stray lines" {
