@@ -16,6 +16,7 @@ pub data Example {
   ordinary_frames: Int,
   costs: List<Cost>,
   blamed: Text,
+  remark: Text?,
 }
 
 pub data Cost { path: Text, own: Int, usual: Int }
@@ -69,6 +70,7 @@ fn compare(slow: Played, usual_duration: Int, ordinary: [Played]) -> Example {
     Cost { path, own, usual: middle(ordinary.map(each => each.own.get(path) else 0)) }
   })
 
+  blamed = costs.sorted_by(cost => (cost.usual - cost.own, -cost.own))[0].path
   Example {
     number: slow.number,
     area: slow.area,
@@ -76,9 +78,18 @@ fn compare(slow: Played, usual_duration: Int, ordinary: [Played]) -> Example {
     duration: slow.duration(),
     usual_duration,
     ordinary_frames: ordinary.size,
-    blamed: costs.sorted_by(cost => (cost.usual - cost.own, -cost.own))[0].path,
+    remark: remark_on(blamed, ordinary),
+    blamed,
     costs,
   }
+}
+
+// The made-up playtests have only whole milliseconds.
+fn remark_on(blamed: Str, ordinary: [Played]) -> Text? {
+  ran = ordinary.filter_map(each => each.own.get(blamed))
+  if ran.is_empty() or ran.size > ordinary.size - ran.size { return none }
+
+  "Runs in {ran.size} of {ordinary.size} ordinary frames, at {middle(ran) / 1000}.0 ms"
 }
 
 pub fn findings(all: [Example]) -> List<Finding> {

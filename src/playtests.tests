@@ -1,8 +1,10 @@
 // Compares the whole monitor with the plain model, on logs of made-up playtests.
 import random
 import ./baseline { Threshold }
+import ./cause { Cause }
 import ./model { Cost, Example, Finding, Played, Waiting }
 import ./monitor { Monitor, UnjudgedArea }
+import ./report
 import ./samples { Playtest }
 import ./stutter { Stutter }
 
@@ -30,11 +32,12 @@ fn Game.play_scene(edit self) {
   period = 2 + @rng.below(8)
   hitch_frames = [1, 1, 2, 3][@rng.below(4)]
   away_odds = [2, 6, 50][@rng.below(3)]
+  running_quarters = [1, 2, 3, 3][@rng.below(4)]
   if @rng.below(4) == 0 { @log.now = 0 }  // The game restarts.
 
   for at in 0..20 + @rng.below(160) {
     area = if @rng.below(away_odds) == 0 { @rng.below(areas.size) } else { home }
-    var costs = @ordinary_costs(area)
+    var costs = @ordinary_costs(area, culprit, running_quarters)
     if at % period < hitch_frames { costs.push((culprit, 8 + @rng.below(30))) }
     @rng.shuffle(edit costs)
     @draw(areas[area], costs, Damage.all.get(@rng.below(100)))
@@ -42,10 +45,12 @@ fn Game.play_scene(edit self) {
 }
 
 // Whole milliseconds make ties common, and frames that are exactly at the threshold.
-fn Game.ordinary_costs(edit self, area: Int) -> List<(Text, Int)> {
+// The culprit runs in so many quarters of the frames, and other work in three.
+fn Game.ordinary_costs(edit self, area: Int, culprit: Str, quarters: Int) -> List<(Text, Int)> {
   var costs = List<(Text, Int)>()
   for path in paths {
-    if @rng.below(4) > 0 { costs.push((path, 1 + area + @rng.below(2))) }
+    odds = if path == culprit { quarters } else { 3 }
+    if @rng.below(4) < odds { costs.push((path, 1 + area + @rng.below(2))) }
   }
 
   costs
@@ -92,7 +97,8 @@ fn Game.run(edit self, path: Str, ms: Int, edit own: Map<Text, Int>) {
 
 fn spelled(names: [Text]) -> Text { names.map(name => "/{name}").join("") }
 
-fn example_of(found: Stutter) -> Example {
+fn example_of(cause: Cause, found: Stutter) -> Example {
+  (_, remark) = report.text("game.log", cause, found).cut_text("Runs in ")
   Example {
     number: found.number(),
     area: found.frame.heading.area,
@@ -106,6 +112,7 @@ fn example_of(found: Stutter) -> Example {
       usual: found.usual.own[at],
     }),
     blamed: spelled(found.blamed_path()),
+    remark: remark.map(rest => "Runs in {rest.cut('\n').0}"),
   }
 }
 
@@ -115,7 +122,7 @@ fn findings_of(watcher: Monitor) -> List<Finding> {
     count: cause.count,
     lost: cause.lost.micros(),
     areas: cause.areas,
-    worst: cause.worst.examples.map(example_of),
+    worst: cause.worst.examples.map(found => example_of(cause, found)),
     beat: cause.rhythm.beat().map(period => Int(period)),
   })
 }
@@ -175,6 +182,7 @@ test "the made-up playtests reach the hard cases" {
 
       if hitches > 32 { reached.add("old hitches") }
       if hitches < cause.count { reached.add("a long hitch") }
+      if cause.worst.any(each => each.remark is not none) { reached.add("a remark") }
       if cause.areas.size == 3 { reached.add("every area") }
       for at, late in blamed {
         distances = blamed[..at].map(each => each.number - late.number)
@@ -191,6 +199,7 @@ test "the made-up playtests reach the hard cases" {
     "a late join",
     "a late join over a pause",
     "a long hitch",
+    "a remark",
     "every area",
     "no beat",
     "old hitches",

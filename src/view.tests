@@ -214,6 +214,17 @@ test "there's no remark on such work if it isn't blamed" {
   expect not io.read_text("bugs/frame-60.txt").contains("Runs in")
 }
 
+test "the remark is for work that ran in at least one ordinary frame, and at most half" {
+  (runs, ms) = (each(0, 1, 20, 21), each(0, 2))
+  var screen = Screen.with_empty_log()
+  screen.log.draw(runs, [("Render", 10), ("Update/Sort", ms)])
+  screen.log.draw(40 - runs, [("Render", 10), ("Render/Sort", 1)])
+  screen.log.draw(1, [("Render", 10), ("Update/Sort", 30)])
+  text = screen.press(each("", "\r"))
+  expect text.contains("Runs in") == (1 <= runs <= 20)
+  expect text.contains("Runs in {runs} of 40 ordinary frames, at {ms}.0 ms") == (1 <= runs <= 20)
+}
+
 test "the screen follows the player into a new area, and counts stray lines" {
   var screen = Screen.new()
   screen.log.log("start Loading")
