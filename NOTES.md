@@ -20,6 +20,7 @@ None.
 - `b` gives an unjudged area's longest frame, or the earliest of those on a tie. Areas go by that frame, longest and then earliest first. If some don't fit, it says how many.
 - A piece of work is known by its whole path. Its runs in one frame are added up.
 - Its usual cost is its median own time in the ordinary frames, counting 0 where it didn't run.
+- For the remark, work ran in a frame if it started there, even if it took no time of its own. The remark's numbers are as they were when the stutter was judged.
 - A tie for blame goes to the work that took longer, and then to the one that ran first. That holds even if nothing grew, as when jobs that take turns all run in one frame.
 - Time that no named work covers is the own time of `(frame)`, which can be blamed like any other.
 - Waiting for the display is work like any other, so it gets the blame if it grew most.

@@ -180,3 +180,26 @@ fn own_times(subject: Frame, other: Frame) -> List<Micros> {
 
   matches.map(found => if found is some(at) { other.work[at].own } else { 0 })
 }
+
+// Returns the own time of the work that has this path, in each ordinary frame where it ran.
+pub fn Baseline.ordinary_runs(
+  self,
+  path: [Text],
+  threshold: Threshold,
+  usual: Micros,
+) -> List<Micros> {
+  var runs = List<Micros>()
+  for each in @frames {
+    if not threshold.is_stutter(each.duration, usual) and position_of(path, each) is some(at) {
+      runs.push(each.work[at].own)
+    }
+  }
+
+  runs
+}
+
+fn position_of(path: [Text], other: Frame) -> Size? {
+  var at = root
+  for name in path { at = try other.work[at].children.get(name) }
+  at
+}

@@ -235,7 +235,7 @@ fn new_stutters(
     prove identical(verdicts.peers(seen, seen.size - count + at), known.frames.items())
     due = known.frames[at]
     if threshold.is_stutter(due.duration, usual) {
-      stutters.push(Stutter.new(due, known.usual_for(due, threshold)))
+      stutters.push(Stutter.new(due, known, threshold))
     }
   }
 

@@ -16,11 +16,14 @@ pub fn text(log_name: Str, of: Cause, found: Stutter) -> Text {
   usual = wording.ms(found.usual.own[found.blamed])
   stutters = of.count.with_noun("stutter", "stutters")
   ordinary = found.usual.frame_count.with_noun("ordinary frame", "ordinary frames")
-  lines: List<Text> = [
+  var lines: List<Text> = [
     wording.summary(found),
     "",
     "Cause:   {wording.path(found.blamed_path())}",
     "Cost:    {own} ms of its own, usually {usual} ms",
+  ]
+  if wording.remark(found) is some(remark) { lines.push("Remark:  {remark}") }
+  lines += [
     "So far:  {stutters} in {of.areas.keys().join(", ")}, losing {wording.span(of.lost)}",
     "Beat:    {wording.beat(of) else "none found"}",
     "Log:     {log_name}, line {heading.line_number}, time {heading.start}",

@@ -25,8 +25,7 @@ pub fn frame_of(costs: [Cost], number: Size = 1, area: Str = "camp", start: Micr
 pub fn stutter_of(take slow: Frame, ordinary: [Cost]) -> Stutter {
   var known = Baseline.new(slow.heading.area)
   known.add(frame_of(ordinary, area: slow.heading.area))
-  usual = known.usual_for(slow, Threshold {})
-  Stutter.new(slow, usual)
+  Stutter.new(slow, known, Threshold {})
 }
 
 // A log that's written a few frames at a time.

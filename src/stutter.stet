@@ -1,8 +1,19 @@
 // A slow frame, set beside the ordinary frames of its area, and the work that's to blame for it.
-import ./baseline { Usual }
+import ./baseline { Baseline, Threshold, Usual }
+import ./event { Micros }
 import ./frame { Frame, root }
+import ./median { median }
 
-pub type Stutter { pub readonly frame: Frame, pub readonly usual: Usual, pub readonly blamed: Size }
+// Work that ran in some of the ordinary frames, but too few to have a usual cost. `own` is its
+// median own time in just those.
+pub data Occasional { frame_count: Size, own: Micros }
+
+pub type Stutter {
+  pub readonly frame: Frame,
+  pub readonly usual: Usual,
+  pub readonly blamed: Size,
+  pub readonly occasional: Occasional?,  // This is about the work that's blamed.
+}
   claim @blamed < @frame.work.size and @usual.own.size == @frame.work.size
 
   // No work's own time grew more than that of the work that's blamed.
@@ -10,13 +21,23 @@ pub type Stutter { pub readonly frame: Frame, pub readonly usual: Usual, pub rea
     work.own - @usual.own[at] <= @frame.work[@blamed].own - @usual.own[@blamed]
   }
 
+pub fn Stutter.new(take slow: Frame, known: Baseline, threshold: Threshold) -> Stutter {
+  require not known.frames.is_empty()
+  proved require slow.heading.area == known.area
+
+  claim identical(result.frame, old slow)
+  claim result.usual.is_drawn_from(known.frames.items(), old slow, threshold)
+
+  usual = known.usual_for(slow, threshold)
+  blamed = blame(slow, usual)
+  runs = known.ordinary_runs(slow.path(blamed), threshold, usual.duration)
+  occasional = as_occasional(runs, usual.frame_count)
+  Stutter { frame: slow, usual, blamed, occasional }
+}
+
 // Blame goes by own time, since a parent's total grows whenever its child does. Of two that grew
 // equally, it goes to the one that took longer, and then to the one that ran first.
-pub fn Stutter.new(take slow: Frame, take usual: Usual) -> Stutter {
-  require usual.own.size == slow.work.size
-
-  claim identical(result.frame, old slow) and result.usual == old usual
-
+fn blame(slow: Frame, usual: Usual) -> Size {
   var blamed = root
   for at, work in slow.work {
     leader = slow.work[blamed]
@@ -25,7 +46,12 @@ pub fn Stutter.new(take slow: Frame, take usual: Usual) -> Stutter {
     }
   }
 
-  Stutter { frame: slow, usual, blamed }
+  blamed
+}
+
+fn as_occasional(take runs: List<Micros>, ordinary_count: Size) -> Occasional? {
+  if runs.is_empty() or runs.size * 2 > ordinary_count { return none }
+  Occasional { frame_count: runs.size, own: median(runs) }
 }
 
 // How much more of its own time this piece of work took than usual. It's negative if it took less.

@@ -220,7 +220,10 @@ fn fit_path(names: [Text], columns: Size) -> Text {
 fn example_panel(edit state: App, shown: Choice) {
   kept = state.monitor.causes[shown.cause].worst.examples.size
   place = if state.rank_of(shown) is some(rank) { "{rank + 1}/{kept}" } else { "Outranked" }
-  ui.panel("{place} · {wording.summary(shown.example)}", () => work_tree(edit state, shown))
+  ui.panel("{place} · {wording.summary(shown.example)}", () => {
+    if wording.remark(shown.example) is some(remark) { ui.text(remark, style: warning) }
+    work_tree(edit state, shown)
+  })
 }
 
 fn work_tree(edit state: App, shown: Choice) {

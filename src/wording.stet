@@ -31,6 +31,12 @@ pub fn summary(found: Stutter) -> Text {
   "{place} took {ms(found.frame.duration)} ms, usually {ms(found.usual.duration)} ms"
 }
 
+// Work that most frames skip usually costs nothing, so without this it would seem to have grown.
+pub fn remark(found: Stutter) -> Text? {
+  runs = try found.occasional
+  "Runs in {runs.frame_count} of {found.usual.frame_count} ordinary frames, at {ms(runs.own)} ms"
+}
+
 pub fn flaw(found: Flaw) -> Text {
   match found {
     :never_ended(name) => "{name} started and didn't end"
