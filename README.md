@@ -80,6 +80,7 @@ An area is never forgotten, and keeps its last 120 whole frames. That takes abou
 - Once an area has 30 whole frames, each of them is judged exactly once. It's a stutter just when it's over the median by both the percentage and the extra time. That's the median of the area's last 120 whole frames as it arrives, or for the first 30, of those 30.
 - So in such an area, a frame that's that much slower than every other is always caught, and one that isn't that much slower than any other never is. At up to 240 frames a second, the defaults catch a frame that takes twice the usual time.
 - A stutter's usual costs are the median own times of the work with the same path, counting 0 where it didn't run. They come from the frames that it was judged against, leaving out those that are slow enough to be stutters by the same median.
+- A stutter has the numbers for a remark just when the blamed work ran in at least one of those frames, and in no more than half. They're how many it ran in, and its median own time in them.
 - Each stutter is counted once, under the one cause that has the path of the work that's blamed. A cause's count and lost time cover just its own stutters. Its examples are among those, and it drops one only when it has ten others that are at least as long.
 - A cause's hitches are just the chains of its stutters that are up to 3 frames apart, in whatever order they're judged. Each begins when its first frame does.
 - A beat is reported only if at least four of the gaps between the last 32 hitches, and three quarters of them all, are within a tenth of a beat of one, two or three beats. That a beat is found when there is one is only tested.

@@ -181,6 +181,10 @@ fn own_times(subject: Frame, other: Frame) -> List<Micros> {
   matches.map(found => if found is some(at) { other.work[at].own } else { 0 })
 }
 
+pub spec fn runs_in(frames: [Frame], path: [Text]) -> [Micros] {
+  frames.filter(each => each.has_run(path)).map(each => each.own_time_of(path))
+}
+
 // Returns the own time of the work that has this path, in each ordinary frame where it ran.
 pub fn Baseline.ordinary_runs(
   self,
@@ -188,8 +192,18 @@ pub fn Baseline.ordinary_runs(
   threshold: Threshold,
   usual: Micros,
 ) -> List<Micros> {
+  proved require usual == median_duration(@frames.items())
+
+  claim result == runs_in(ordinary_frames(@frames.items(), threshold), path)
+
   var runs = List<Micros>()
-  for each in @frames {
+  for done, each in @frames {
+    spec ordinary =
+      @frames.items()[..done].filter(other => not threshold.is_passed(other.duration, usual))
+
+    invariant runs == runs_in(ordinary, path)
+
+    proof own_time_is_found(path, each, position_of(path, each))
     if not threshold.is_stutter(each.duration, usual) and position_of(path, each) is some(at) {
       runs.push(each.work[at].own)
     }
@@ -199,7 +213,15 @@ pub fn Baseline.ordinary_runs(
 }
 
 fn position_of(path: [Text], other: Frame) -> Size? {
-  var at = root
-  for name in path { at = try other.work[at].children.get(name) }
-  at
+  claim is_position_of(path, other, result)
+
+  var found: Size? = root
+  for done, name in path {
+    invariant is_position_of(path[..done], other, found)
+
+    proof child_is_found(path[..done], other, found, name)
+    if found is some(at) { found = other.work[at].children.get(name) }
+  }
+
+  found
 }

@@ -81,6 +81,10 @@ pub proof fn paths_are_distinct(of: Frame, a: Size, b: Size) {
   }
 }
 
+pub spec fn Frame.has_run(self, path: [Text]) -> Bool {
+  any at in 0..@work.size { @path_to(at) == path }
+}
+
 // Work that didn't run in this frame cost nothing.
 pub spec fn Frame.own_time_of(self, path: [Text]) -> Micros {
   found = range_list(0, @work.size).find_where(at => @path_to(at) == path) else return 0

@@ -1,8 +1,8 @@
 // A slow frame, set beside the ordinary frames of its area, and the work that's to blame for it.
-import ./baseline { Baseline, Threshold, Usual }
+import ./baseline { Baseline, Threshold, Usual, ordinary_frames, runs_in }
 import ./event { Micros }
 import ./frame { Frame, root }
-import ./median { median }
+import ./median { median, middle_of }
 
 // Work that ran in some of the ordinary frames, but too few to have a usual cost. `own` is its
 // median own time in just those.
@@ -21,12 +21,24 @@ pub type Stutter {
     work.own - @usual.own[at] <= @frame.work[@blamed].own - @usual.own[@blamed]
   }
 
+// Whether it tells how often the blamed work ran in the `ordinary` frames, and for how long, just
+// if that's in at least one of them and no more than half.
+pub spec fn Stutter.has_due_remark(self, ordinary: [Frame]) -> Bool {
+  runs = runs_in(ordinary, @frame.path_to(@blamed))
+  if 1 <= runs.size <= ordinary.size / 2 {
+    @occasional is some(told) and told.frame_count == runs.size and told.own == middle_of(runs)
+  } else {
+    @occasional is none
+  }
+}
+
 pub fn Stutter.new(take slow: Frame, known: Baseline, threshold: Threshold) -> Stutter {
   require not known.frames.is_empty()
   proved require slow.heading.area == known.area
 
   claim identical(result.frame, old slow)
   claim result.usual.is_drawn_from(known.frames.items(), old slow, threshold)
+  claim result.has_due_remark(ordinary_frames(known.frames.items(), threshold))
 
   usual = known.usual_for(slow, threshold)
   blamed = blame(slow, usual)
