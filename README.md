@@ -79,6 +79,7 @@ An area is never forgotten, and keeps its last 120 whole frames. That takes abou
 - A frame that has begun is marked broken just when it has an unmatched start or end, an unreadable line or a time that goes back, or when the next frame or log begins before it's drawn. Otherwise it comes out whole once it's drawn. A `drawn` between frames is a broken frame too. A broken frame changes no baseline or cause.
 - Once an area has 30 whole frames, each of them is judged exactly once. It's a stutter just when it's over the median by both the percentage and the extra time. That's the median of the area's last 120 whole frames as it arrives, or for the first 30, of those 30.
 - So in such an area, a frame that's that much slower than every other is always caught, and one that isn't that much slower than any other never is. At up to 240 frames a second, the defaults catch a frame that takes twice the usual time.
+- Every frame that's counted is exactly one of broken, judged and unjudged. Every area that has unjudged frames is in the monitor's list of them, with their count and a longest one, and no other area is. The list's order, and what the screen shows of it, are only tested.
 - A stutter's usual costs are the median own times of the work with the same path, counting 0 where it didn't run. They come from the frames that it was judged against, leaving out those that are slow enough to be stutters by the same median.
 - A stutter has the numbers for a remark just when the blamed work ran in at least one of those frames, and in no more than half. They're how many it ran in, and its median own time in them.
 - Each stutter is counted once, under the one cause that has the path of the work that's blamed. A cause's count and lost time cover just its own stutters. Its examples are among those, and it drops one only when it has ten others that are at least as long.

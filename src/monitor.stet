@@ -16,6 +16,15 @@ const max_broken_kept = 100
 // An area that has whole frames, but too few for them to be judged.
 pub data UnjudgedArea { name: Text, frame_count: Size, longest: Micros, longest_number: Size }
 
+spec fn UnjudgedArea.sums_up(self, seen: [Frame]) -> Bool {
+  @frame_count == seen.size
+    and seen.size < 30
+    and (every each in seen { each.duration <= @longest })
+    and any each in seen {
+      each.duration == @longest and each.heading.number == @longest_number
+    }
+}
+
 pub type Monitor {
   pub readonly causes: List<Cause> = [],
   pub readonly timeline: Timeline = Timeline.new(),
@@ -41,6 +50,10 @@ pub type Monitor {
       none => seen_in(@whole_frames, area).is_empty()
     }
   }
+
+  // Every frame that's counted is exactly one of broken, judged and unjudged.
+  claim @timeline.frame_count == @broken_count + @whole_frames.size
+  claim @unjudged_count == verdicts.unjudged_count(@whole_frames)
 
   // A path has at most one cause, which holds just the stutters that are blamed on it.
   claim every id, each in @causes { @cause_ids.get(each.path) == id }
@@ -145,12 +158,26 @@ pub fn Monitor.usual_duration(self) -> Micros? {
 
 // Areas go by their longest frames, with the longest and then the earliest first.
 pub fn Monitor.unjudged_areas(self) -> List<UnjudgedArea> {
+  claim every listed in result { listed.sums_up(seen_in(@whole_frames, listed.name)) }
+
+  // No freeze is hidden: an area that's left out has been judged, or has no frames.
+  claim every area: Text {
+    if 1 <= seen_in(@whole_frames, area).size < 30 {
+      any listed in result { listed.name == area }
+    }
+  }
+
   var areas = @baselines.filter_map((_, known) => as_unjudged(known))
   areas.sort_by(area => (-area.longest, area.longest_number))
   areas
 }
 
 fn as_unjudged(known: Baseline) -> UnjudgedArea? {
+  claim (result is not none) == (1 <= known.frames.size < 30)
+  claim if result is some(listed) {
+    listed.name == known.area and listed.sums_up(known.frames.items())
+  }
+
   if known.frames.size >= frames_to_learn { return none }
 
   // Of frames that are equally long, this is the earliest.
@@ -185,6 +212,7 @@ fn Monitor.add_outcome(edit self, take outcome: Outcome) {
 fn Monitor.add_whole(edit self, take whole: Frame) {
   claim identical(@whole_frames, old @whole_frames + [old whole])
 
+  proof verdicts.unjudged_count_moves(@whole_frames, whole)
   @whole_frames = proof_only(@whole_frames + [whole])
   @timeline.add_whole(whole.duration)
   area = whole.heading.area

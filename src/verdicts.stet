@@ -71,6 +71,11 @@ pub spec fn seen_in(frames: [Frame], area: Text) -> [Frame] {
   frames.filter(each => each.heading.area == area)
 }
 
+// How many of these frames are in areas that have too few for any verdict.
+pub spec fn unjudged_count(frames: [Frame]) -> Int {
+  frames.count(each => seen_in(frames, each.heading.area).size < 30)
+}
+
 spec fn found_in(stutters: [Stutter], area: Text) -> [Stutter] {
   stutters.filter(found => found.frame.heading.area == area)
 }

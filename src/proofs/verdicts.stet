@@ -81,6 +81,29 @@ pub proof fn all_stay_judged(
   }
 }
 
+// A new frame changes the standing only of those in its own area.
+pub proof fn unjudged_count_moves(frames: [Frame], latest: Frame) {
+  spec here = seen_in(frames, latest.heading.area).size
+
+  claim unjudged_count(frames + [latest])
+    == unjudged_count(frames) + if here < 29 { 1 } else if here == 29 { -29 } else { 0 }
+
+  earlier_frames_fall_due(frames, frames, latest)
+}
+
+proof fn earlier_frames_fall_due(earlier: [Frame], frames: [Frame], latest: Frame) {
+  decreases earlier.size
+
+  spec area = latest.heading.area
+  claim earlier.count(each => seen_in(frames + [latest], each.heading.area).size < 30)
+    == earlier.count(each => seen_in(frames, each.heading.area).size < 30)
+      - if seen_in(frames, area).size == 29 { seen_in(earlier, area).size } else { 0 }
+
+  if not earlier.is_empty() {
+    earlier_frames_fall_due(earlier[..earlier.size - 1], frames, latest)
+  }
+}
+
 // Of several values, one that's above all the rest isn't the median.
 proof fn middle_is_another(values: [Size], top: Int) {
   require values.size >= 2 and 0 <= top < values.size
