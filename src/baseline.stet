@@ -217,8 +217,6 @@ fn position_of(path: [Text], other: Frame) -> Size? {
 
   var found: Size? = root
   for done, name in path {
-    invariant is_position_of(path[..done], other, found)
-
     proof child_is_found(path[..done], other, found, name)
     if found is some(at) { found = other.work[at].children.get(name) }
   }

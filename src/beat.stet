@@ -94,7 +94,6 @@ pub proof fn order_of_judging_is_irrelevant(a: Rhythm, b: Rhythm) {
     == b.hitches.map(hitch => (hitch.first_frame, hitch.last_frame))
 
   hitches_agree(a, b, a.hitches.size)
-  hitches_agree(b, a, b.hitches.size)
 }
 
 // Whether a hitch comes one, two or three beats after the one before, to within a tenth of a beat.

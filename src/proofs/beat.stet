@@ -29,9 +29,7 @@ proof fn hitch_is_no_longer(a: Rhythm, b: Rhythm, at: Size) {
 
   claim b.hitches[at].last_frame <= a.hitches[at].last_frame
 
-  prove not stutters_soon_after(a.frames, a.hitches[at].last_frame)
   prove every number in b.frames { a.has_stutter(number) }
-  prove not stutters_soon_after(b.frames, a.hitches[at].last_frame)
 }
 
 proof fn hitches_agree(a: Rhythm, b: Rhythm, count: Size) {
@@ -43,8 +41,10 @@ proof fn hitches_agree(a: Rhythm, b: Rhythm, count: Size) {
 
   if count > 0 {
     hitches_agree(a, b, count - 1)
-    next_hitch_is_no_later(a, b, count - 1)
+
+    // Neither's next hitch begins later than the other's, or ends later.
     next_hitch_is_no_later(b, a, count - 1)
+    next_hitch_is_no_later(a, b, count - 1)
     hitch_is_no_longer(a, b, count - 1)
     hitch_is_no_longer(b, a, count - 1)
   }
