@@ -67,7 +67,9 @@ fn broken_and_unjudged(watcher: Monitor) {
 
 fn broken_list(watcher: Monitor) {
   count = watcher.latest_broken.size
-  if count == 0 { return ui.label("None so far are broken.") }
+  if count == 0 {
+    return ui.label(if watcher.unjudged_count == 0 { "None so far." } else { "None are broken." })
+  }
 
   intro = "The latest {count} of {watcher.broken_count}. All are left out of the baseline."
   ui.label(intro, style: Style { dim: true })

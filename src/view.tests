@@ -244,7 +244,7 @@ test "a save that fails says so" {
 
 test "b lists the broken frames" {
   var screen = Screen.new()
-  expect screen.press("b").contains("None so far")
+  expect screen.press("b").contains("None so far.")
   for words in ["frame cave", "start Bats", "drawn"] { screen.log.log(words) }
   expect screen.press("").contains("Frame 41 in cave, line 323: Bats started and didn't end")
   text = screen.press(each("b", escape))
@@ -276,7 +276,9 @@ test "a freeze in an area with too few frames is told of, until it's judged" {
 test "a long name doesn't push out an unjudged area's numbers" {
   var screen = Screen.new()
   screen.log.draw(1, [("Load", 2000)], "Levels/Keep/".repeat(10))
-  expect screen.press("b").contains("…: 1 frame, the longest is frame 41 at 2.0 s")
+  text = screen.press("b")
+  expect text.contains("…: 1 frame, the longest is frame 41 at 2.0 s")
+  expect text.contains("None are broken.")
 }
 
 test "a crowded top line cuts short neither a count nor the status" {
