@@ -85,11 +85,12 @@ An area is never forgotten, and keeps its last 120 whole frames. That takes abou
 - Each stutter is counted once, under the one cause that has the path of the work that's blamed. A cause's count and lost time cover just its own stutters. Its examples are among those, and it drops one only when it has ten others that are at least as long.
 - A cause's hitches are just the chains of its stutters that are up to 3 frames apart, in whatever order they're judged. Each begins when its first frame does.
 - A beat is reported only if at least four of the gaps between the last 32 hitches, and three quarters of them all, are within a tenth of a beat of one, two or three beats. That a beat is found when there is one is only tested.
+- What's kept of a line is just its first 65,537 bytes after any zeros, in whatever pieces it arrives. Finding where it ends, and that it's unreadable if it's that long, are only tested.
 - Nothing in the program overwrites a file, and saving succeeds only if the report was written. That it's the stutter on the screen is only tested.
 
 ## What's only tested
-The proofs begin once a line has been parsed, and end at the monitor's findings. Reading the options, following the file, parsing lines, breaking ties, a cause's list of areas, the list of broken frames, the graph, the screen and a report's wording are only tested.
+Apart from what's kept of a line, the proofs begin once it has been parsed, and end at the monitor's findings. Reading the options, following the file, parsing lines, breaking ties, a cause's list of areas, the list of broken frames, the graph, the screen and a report's wording are only tested.
 
-The whole monitor is also compared with a plain model, on generated logs that mix areas, frames that are judged late, hitches of several frames, and damage. They have to agree on the causes, worst examples, beats, broken frames and each frame's bar in the graph.
+The whole monitor is also compared with a plain model, on generated logs that mix areas, frames that are judged late, hitches of several frames, and damage. They have to agree on the causes, worst examples, remarks, beats, broken and unjudged frames, and each frame's bar in the graph.
 
 Indexes and arithmetic that aren't proved safe are checked at run time.
