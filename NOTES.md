@@ -1,11 +1,11 @@
 # Notes
 
 ## Open questions
-None.
+- Should a wait that only holds the blamed work be marked in a cause's path? For now only the last name is, as in "Render > Jobs (wait)" but "Render > Jobs > Paths", so the mark always means that the cause is a wait. The tree marks every wait.
 
 ## Rules that always hold
 1. Time spent in a child task is never also charged as its parent's own time, and none of a frame's time goes missing.
-2. Blame goes to the largest increase over normal, and not to whatever is always expensive.
+2. An excused wait is never blamed. Apart from those, blame goes to the largest increase over normal, and not to whatever is always expensive.
 3. A frame with an unmatched start or end is marked broken, and is left out of the baseline.
 4. A frame is compared only with ordinary frames from its own area.
 5. A cause's worst stutters are never dropped for milder ones.
@@ -13,6 +13,8 @@ None.
 7. What the monitor finds doesn't depend on how the log was cut into writes, even within zero bytes or an overlong line.
 8. A cause's hitches don't depend on the order in which its stutters are judged.
 9. Every frame that's counted is exactly one of broken, judged and unjudged.
+10. Naming waits never changes which frames are stutters, broken or unjudged, or the total time lost.
+11. Every moment of a whole frame is either busy or waiting, never both, however waits and work are nested.
 
 ## Other rules
 - An area's usual frame time is the median of its last 120 whole frames. Those that aren't stutters are its ordinary frames.
@@ -23,7 +25,14 @@ None.
 - For the remark, work ran in a frame if it started there, even if it took no time of its own. The remark's numbers are as they were when the stutter was judged.
 - A tie for blame goes to the work that took longer, and then to the one that ran first. That holds even if nothing grew, as when jobs that take turns all run in one frame.
 - Time that no named work covers is the own time of `(frame)`, which can be blamed like any other.
-- Waiting for the display is work like any other, so it gets the blame if it grew most.
+- A wait is work, at any depth, with exactly a name given by `--wait`. The frame itself never is. Spaces around a name are dropped, a repeated name counts once, and an empty one is refused.
+- A frame's waiting time is the sum of its waits' own times, and the rest is its busy time. An area's usual busy time is the median over the same frames as its usual frame time, stutters included.
+- A stutter's waits are excused when its busy time is more than the usual frame time, its waiting time is no more than that, and something that isn't a wait, such as `(frame)`, grew in its own time. Otherwise they compete like any work.
+- With waits named, a stutter's busy, usual busy and waiting times are given as they were when it was judged. That line ends ", excused" just when the waits are excused and took some time.
+- In the tree, the branch that holds the blamed work comes first, even if an excused wait grew more.
+- A name that's too long is cut short before its "(wait)" is. With waits named, so is the area in the graph's title, to leave room for the rest.
+- A busy bar is the greatest busy time among its whole frames, on the scale of the frame times. Like the zoom keys, `w` does nothing while the graph is hidden. With no waits named, it only says to name one.
+- From 30 whole frames in all, one line warns of the names that have run in no whole frame, in the order given, and counts those that don't fit. The first is always shown, cut short if need be.
 - A cause covers all areas. Causes are listed by the time that they lost, and lettered as they're found: A to Z, a to z, and then `*`.
 - A beat is the median gap between a cause's last 32 hitches. At least four gaps, and three quarters of them all, have to be within a tenth of a beat of one, two or three beats. A gap in which the clock went back or stood still is left out of the median, and counts as off the beat.
 - A frame is also broken if it holds an unreadable line, if its time goes back, or if it lacks its `frame` or `drawn` line. The latest 100 broken frames are listed.
