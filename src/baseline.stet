@@ -3,6 +3,7 @@
 import ./event { Micros }
 import ./frame { Frame, root }
 import ./median { median, middle_of }
+import ./waits { Waits }
 
 part proofs/baseline
 
@@ -64,6 +65,10 @@ pub spec fn median_duration(frames: [Frame]) -> Micros {
   middle_of(frames.map(each => each.duration))
 }
 
+pub spec fn median_busy(frames: [Frame], waits: Waits) -> Micros {
+  middle_of(frames.map(each => waits.busy_time(each)))
+}
+
 pub spec fn ordinary_frames(frames: [Frame], threshold: Threshold) -> [Frame] {
   frames.filter(each => not threshold.is_passed(each.duration, median_duration(frames)))
 }
@@ -86,11 +91,21 @@ pub spec fn Usual.is_drawn_from(
     }
 }
 
-pub type Baseline { pub readonly area: Text, pub readonly frames: Deque<Frame> = Deque() }
+pub type Baseline {
+  pub readonly area: Text,
+  pub readonly waits: Waits,
+  pub readonly frames: Deque<Frame> = Deque(),
+
+  // These are kept because the screen asks for their median each time that it's drawn.
+  busy_times: Deque<Micros> = Deque(),
+}
   claim @frames.size <= 120
   claim every each in @frames { each.heading.area == @area }
+  claim @busy_times.items() == @frames.items().map(each => @waits.busy_time(each))
 
-pub fn Baseline.new(area: Str) -> Baseline { Baseline { area } }
+pub fn Baseline.new(area: Str, take waits: Waits = Waits.new()) -> Baseline {
+  Baseline { area, waits }
+}
 
 // Stutters are added too, so that a lasting slowdown becomes usual and doesn't bury every other
 // cause. Until it does, `usual_for` leaves them out.
@@ -99,7 +114,12 @@ pub fn Baseline.add(edit self, take latest: Frame) {
 
   claim identical(@frames.items(), recent((old @frames).items() + [old latest]))
 
-  if @frames.size == window { @frames.pop_front() }
+  if @frames.size == window {
+    @frames.pop_front()
+    @busy_times.pop_front()
+  }
+
+  @busy_times.push_back(@waits.busy_time(latest))
   @frames.push_back(latest)
 }
 
@@ -109,6 +129,14 @@ pub fn Baseline.usual_duration(self) -> Micros {
   claim result == median_duration(@frames.items())
 
   median(@frames.map(each => each.duration))
+}
+
+pub fn Baseline.usual_busy(self) -> Micros {
+  require not @frames.is_empty()
+
+  claim result == median_busy(@frames.items(), @waits)
+
+  median(@busy_times.map(time => time))
 }
 
 pub fn Baseline.usual_for(self, subject: Frame, threshold: Threshold) -> Usual {

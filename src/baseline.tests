@@ -41,3 +41,12 @@ test "a lasting slowdown becomes usual once it fills over half of the window" {
   baseline.add_many(1, [("AI", 30)])
   expect baseline.usual_duration() == 30_000 and baseline.frames.size == 120
 }
+
+test "the usual busy time is the median of the last 120 frames, stutters included" {
+  var baseline = Baseline.new("camp", Waits.new(["Vsync"]))
+  baseline.add_many(500, [("AI", 10), ("Vsync", 6)])
+  baseline.add_many(60, [("AI", 13), ("Vsync", 3)])
+  expect baseline.usual_busy() == 10_000
+  baseline.add_many(1, [("AI", 90)])
+  expect baseline.usual_busy() == 13_000 and baseline.usual_duration() == 16_000
+}

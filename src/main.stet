@@ -13,9 +13,12 @@ import ./follower { Follower }
 import ./monitor { Monitor }
 import ./source { Source }
 import ./view
+import ./waits { Waits }
 
 // Nothing in the program can change or remove a file that's already there.
 claim never uses files except [files.read, io.make_folders, io.save_new]
+
+type WaitName = Text where not it.is_blank(), "can't be empty"
 
 // Follows a game's log of nested work, and shows which work makes its frames stutter.
 data Options {
@@ -24,11 +27,14 @@ data Options {
   reports: cli.File?,                           // the folder for saved stutters (default: stutters)
   percent: Percent = baseline.default_percent,  // a stutter is this many percent longer than usual
   extra: Duration = baseline.default_extra,     // and at least this much longer
+  wait: List<WaitName>,                         // work that only waits, as for the display
 }
   where extra >= 0s, "--extra can't be negative",
     demo == (log is none), "give either a LOG or --demo"
 
-Options is cli.Cli { log as "LOG", reports as "--reports FOLDER" }
+Options is cli.Cli {
+  log as "LOG", reports as "--reports FOLDER", wait as "--wait NAME"
+}
 
 // How long the program has to finish after a signal such as SIGTERM.
 const time_to_stop = 5s
@@ -43,7 +49,8 @@ fn run_on_screen(options: Options) -> ui.Ending {
   }
 
   reports: Path = if options.reports is some(folder) { folder.path() } else { "stutters" }
-  var state = App.new(options.log?.text() else "demo", reports, Monitor.new(threshold))
+  watcher = Monitor.new(threshold, Waits.new(options.wait))
+  var state = App.new(options.log?.text() else "demo", reports, watcher)
   (ending, received) = terminal.full_screen(time_to_stop, screen => with ScreenIo = screen.io() {
     // `ui.run` would copy every baseline for each key and each poll.
     ui.run_without_undo(

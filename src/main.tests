@@ -129,6 +129,18 @@ test "--demo needs no log" {
   while_running(() => { expect screen_soon().contains("every 3.0 s") })
 }
 
+test "--wait names waits, in a log or the demo" {
+  Env.arguments = [each("game.log", "--demo"), "--wait", " Campfire ", "--wait=Wait for display"]
+  Fs.write_file("game.log", short_log())
+  expected = if Env.arguments[0] == "--demo" { "16.7 ms (11." } else { "10.0 ms (0.0 busy)" }
+  while_running(() => { expect screen_soon().contains(expected) })
+}
+
+test "an empty name for a wait is refused" {
+  Env.arguments += ["--wait", "Vsync", "--wait", each("", "  ")]
+  expect main() == 2 and Log.lines[0].contains("--wait")
+}
+
 test "a command line that makes no sense is refused" {
   Env.arguments = each("", "a.log --demo", "a.log --percent=0", "a.log --extra=-1ms")
     .words()

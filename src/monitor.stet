@@ -7,6 +7,7 @@ import ./frame { Frame, charges_innermost }
 import ./stutter { Stutter }
 import ./timeline { Timeline }
 import ./verdicts { are_verdicts, seen_in }
+import ./waits { Waits }
 
 // An area's frames aren't judged until it has this many, and then the early ones are judged too.
 pub const frames_to_learn = 30
@@ -32,6 +33,7 @@ pub type Monitor {
   pub readonly unjudged_count: Size = 0,
   pub readonly latest_broken: Deque<Broken> = Deque(),  // The newest is first.
   pub readonly area: Text? = none,                      // Where the latest whole frame was drawn.
+  pub readonly waits: Waits,
   threshold: Threshold,
   assembler: Assembler = Assembler.new(),
   baselines: Map<Text, Baseline> = Map(),
@@ -41,7 +43,7 @@ pub type Monitor {
   whole_frames: ProofOnly<List<Frame>> = proof_only([]),
   stutters: ProofOnly<List<Stutter>> = proof_only([]),
 }
-  claim every area, known in @baselines { known.area == area }
+  claim every area, known in @baselines { known.area == area and identical(known.waits, @waits) }
 
   // An area's baseline is its latest whole frames.
   claim every area: Text {
@@ -66,7 +68,9 @@ pub type Monitor {
   }
   claim @causes.sum(each => Int(each.count)) == @stutters.size
 
-  claim every method { @threshold == old @threshold }
+  claim every method {
+    @threshold == old @threshold and identical(@waits, old @waits)
+  }
 
   // Each frame that's due has been judged exactly once. `add_stutter` is only part of that job.
   claim every method except [add_stutter] {
@@ -81,10 +85,14 @@ spec fn blamed_on(stutters: [Stutter], path: [Text]) -> [Stutter] {
   stutters.filter(found => found.is_blamed_on(path))
 }
 
-pub fn Monitor.new(threshold: Threshold = Threshold {}) -> Monitor {
+pub fn Monitor.new(
+  threshold: Threshold = Threshold {},
+  take waits: Waits = Waits.new(),
+) -> Monitor {
   claim result.is_up_to_date() and result.threshold == threshold
+  claim identical(result.waits, old waits)
 
-  Monitor { threshold }
+  Monitor { threshold, waits }
 }
 
 pub fn Monitor.add_line(edit self, line: [u8]) {
@@ -150,11 +158,15 @@ pub fn Monitor.stutter_count(self) -> Int {
 
 pub fn Monitor.stray_lines(self) -> Size { @assembler.stray_lines }
 
-// How long a frame usually takes in the current area, or none while that's still being learned.
-pub fn Monitor.usual_duration(self) -> Micros? {
+// The current area's baseline, or none while that's still being learned.
+fn Monitor.learned(self) -> read Baseline? {
   known = try @baselines.get(try @area)
-  if known.frames.size < frames_to_learn { none } else { known.usual_duration() }
+  if known.frames.size < frames_to_learn { none } else { known }
 }
+
+pub fn Monitor.usual_duration(self) -> Micros? { @learned()?.usual_duration() }
+
+pub fn Monitor.usual_busy(self) -> Micros? { @learned()?.usual_busy() }
 
 // Areas go by their longest frames, with the longest and then the earliest first.
 pub fn Monitor.unjudged_areas(self) -> List<UnjudgedArea> {
@@ -216,7 +228,7 @@ fn Monitor.add_whole(edit self, take whole: Frame) {
   @whole_frames = proof_only(@whole_frames + [whole])
   @timeline.add_whole(whole.duration)
   area = whole.heading.area
-  edit known = @baselines.get_or_insert_by(area, () => Baseline.new(area))
+  edit known = @baselines.get_or_insert_by(area, () => Baseline.new(area, @waits))
   known.add(whole)
   if known.frames.size < frames_to_learn { @unjudged_count += 1 }
   if known.frames.size == frames_to_learn { @unjudged_count -= frames_to_learn - 1 }

@@ -4,6 +4,7 @@ import extra/tui { Style }
 import ./app { App, Choice, SaveResult }
 import ./cause { CauseId }
 import ./dialogs
+import ./event { Micros }
 import ./graph
 import ./report
 import ./stutter { Stutter }
@@ -17,6 +18,9 @@ const alarm = Style { color: :red, bold: true }
 
 const header_gap = 2
 const max_cause_rows = 8
+
+// The columns of a panel's top border that its title can't use.
+const title_margins = 4
 
 const cause_columns = [
   ui.TableColumn { title: "", width: :fixed(1) },
@@ -114,22 +118,38 @@ fn fitting_count(items: [HeaderItem], columns: Size) -> Size {
 
 fn graph_panel(edit state: App) {
   usual = state.monitor.usual_duration()
-  place = match (state.monitor.area, usual) {
-    (none, _) => "No frames yet"
-    (some(area), none) => "Learning what's usual in {area}"
-    (some(area), some(time)) => "Now in {area}, usually {wording.ms(time)} ms"
-  }
-
-  zoom = state.frames_per_bar.with_noun("frame", "frames")
   selected = state.shown()?.cause
-  ui.panel("{place} · {zoom} per bar", height: :percent(30), () => ui.canvas((edit canvas) => {
-    count = max(canvas.columns - graph.axis_width, 0)
-    bars = state.monitor.timeline.bars(count, state.frames_per_bar, selected)
-    graph.draw(edit canvas, bars, usual, selected)
-  }))
+  ui.with_size(height: :percent(30), (columns, _) => {
+    title = graph_title(state, usual, columns - title_margins)
+    ui.panel(title, height: :fill, () => ui.canvas((edit canvas) => {
+      count = max(canvas.columns - graph.axis_width, 0)
+      bars = state.monitor.timeline.bars(count, state.frames_per_bar, selected)
+      graph.draw(edit canvas, bars, usual, selected)
+    }))
+  })
 
   if ui.is_pressed(:char('+')) or ui.is_pressed(:char('=')) { state.zoom_in() }
   if ui.is_pressed(:char('-'), help: "zoom out") { state.zoom_out() }
+}
+
+fn graph_title(state: App, usual: Micros?, columns: Int) -> Text {
+  watcher = state.monitor
+  settings = " · {state.frames_per_bar.with_noun("frame", "frames")} per bar"
+  area = watcher.area else return "No frames yet{settings}"
+  (intro, times) = match usual {
+    none => ("Learning what's usual in ", "")
+    some(time) => ("Now in ", ", usually {wording.ms(time)} ms")
+  }
+
+  if watcher.waits.is_empty() { return intro + area + times + settings }
+
+  busy = if watcher.usual_busy() is some(time) { " ({wording.ms(time)} busy)" } else { "" }
+  fit_between(intro, area, times + busy + settings, columns)
+}
+
+// Joins the three, with the name cut short if that leaves more room for the rest.
+fn fit_between(before: Str, name: Str, after: Str, columns: Int) -> Text {
+  before + tui.truncate(name, max(columns - tui.display_width(before + after), 1)) + after
 }
 
 fn stutter_browser(edit state: App) {

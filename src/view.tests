@@ -4,15 +4,16 @@ import tasks
 import ./model { Played }
 import ./monitor { Monitor }
 import ./samples { Cost, Playtest }
+import ./waits { Waits }
 
 with Fs, Disk, FileInfo, FileControl = FakeDisk.new(), Log = FakeLog.new()
 
 // The view, running with no terminal.
 type Screen { state: App, session: ui.Session, log: Playtest = Playtest {} }
 
-fn Screen.with_empty_log(columns: Int = 80, rows: Int = 24) -> Screen {
+fn Screen.with_empty_log(columns: Int = 80, rows: Int = 24, waits: [Text] = []) -> Screen {
   Screen {
-    state: App.new("game.log", "bugs", Monitor.new()),
+    state: App.new("game.log", "bugs", Monitor.new(waits: Waits.new(waits))),
     session: ui.Session.new((columns, rows)),
   }
 }
@@ -371,4 +372,30 @@ test "any keys work at any size, while stutters arrive" (columns: u8, rows: u8, 
   if screen.state.shown() is some(shown) {
     expect shown.example.blamed_path() == screen.state.monitor.causes[shown.cause].path
   }
+}
+
+const on_time: [Cost] = [("Render", 13), ("Vsync", 3)]
+const missed_refresh: [Cost] = [("Render", 13), ("Paths", 5), ("Vsync", 14)]
+
+// There are 600 frames, of which every 60th has the `slow` costs.
+fn Screen.with_vsync(waits: [Text], slow: [Cost] = missed_refresh) -> Screen {
+  var screen = Screen.with_empty_log(waits: waits)
+  for _ in 0..10 {
+    screen.log.draw(59, on_time)
+    screen.log.draw(1, slow)
+  }
+
+  screen
+}
+
+test "with waits named, the graph's title gives the usual busy time" {
+  var named = Screen.with_vsync(["Vsync"]), unnamed = Screen.with_vsync([])
+  expect named.press("").contains("Now in camp, usually 16.0 ms (13.0 busy) · 16 frames per bar ─")
+  expect unnamed.press("").contains("Now in camp, usually 16.0 ms · 16 frames per bar ─")
+}
+
+test "with waits named, a long area doesn't push out the rest of the graph's title" {
+  var screen = Screen.with_empty_log(waits: ["Vsync"])
+  screen.log.draw(30, on_time, "Levels/Keep/".repeat(10))
+  expect screen.press("").contains("…, usually 16.0 ms (13.0 busy) · 16 frames per bar ╮")
 }
