@@ -7,6 +7,13 @@ pub data Played { number: Int, area: Text, start: Int, own: Map<Text, Int>, is_w
 
 pub fn Played.duration(self) -> Int { @own.values().sum() }
 
+// The frame itself has no name, so it's always busy.
+pub fn Played.busy(self, waits: [Text]) -> Int {
+  @own.map((path, own) => if is_wait(path, waits) { 0 } else { own }).sum()
+}
+
+fn is_wait(path: Str, waits: [Text]) -> Bool { waits.any(name => path.ends_with("/{name}")) }
+
 pub data Example {
   number: Int,
   area: Text,
@@ -15,6 +22,7 @@ pub data Example {
   usual_duration: Int,
   ordinary_frames: Int,
   costs: List<Cost>,
+  is_excused: Bool,
   blamed: Text,
   remark: Text?,
 }
@@ -33,7 +41,7 @@ pub data Finding {
 fn middle(values: [Int]) -> Int { values.sorted()[(values.size - 1) / 2] }
 
 // Returns every stutter, in the order in which they're found.
-pub fn stutters(playtest: [Played], percent: Int, extra: Int) -> List<Example> {
+pub fn stutters(playtest: [Played], percent: Int, extra: Int, waits: [Text]) -> List<Example> {
   var found = List<Example>(), by_area = Map<Text, List<Played>>()
   for latest in playtest.filter(each => each.is_whole) {
     edit here = by_area.get_or_insert(latest.area, [])
@@ -45,7 +53,7 @@ pub fn stutters(playtest: [Played], percent: Int, extra: Int) -> List<Example> {
     too_long = usual + max(max(extra, 1), (usual * percent).ceil_div(100))
     for due in here.last_items(if here.size == 30 { 30 } else { 1 }) {
       if due.duration() >= too_long {
-        found.push(compare(due, usual, recent.filter(each => each.duration() < too_long)))
+        found.push(compare(due, usual, recent.filter(each => each.duration() < too_long), waits))
       }
     }
   }
@@ -65,12 +73,17 @@ pub fn waiting(playtest: [Played]) -> List<Waiting> {
   areas.filter(each => each.count < 30)
 }
 
-fn compare(slow: Played, usual_duration: Int, ordinary: [Played]) -> Example {
+fn compare(slow: Played, usual_duration: Int, ordinary: [Played], waits: [Text]) -> Example {
   costs = slow.own.map((path, own) => {
     Cost { path, own, usual: middle(ordinary.map(each => each.own.get(path) else 0)) }
   })
 
-  blamed = costs.sorted_by(cost => (cost.usual - cost.own, -cost.own))[0].path
+  work = costs.filter(cost => not is_wait(cost.path, waits))
+  busy = slow.busy(waits)
+  waited = slow.duration() - busy
+  is_excused = waited <= usual_duration < busy and work.any(cost => cost.own > cost.usual)
+  suspects = if is_excused { work } else { costs }
+  blamed = suspects.sorted_by(cost => (cost.usual - cost.own, -cost.own))[0].path
   Example {
     number: slow.number,
     area: slow.area,
@@ -79,6 +92,7 @@ fn compare(slow: Played, usual_duration: Int, ordinary: [Played]) -> Example {
     usual_duration,
     ordinary_frames: ordinary.size,
     remark: remark_on(blamed, ordinary),
+    is_excused,
     blamed,
     costs,
   }

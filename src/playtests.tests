@@ -7,11 +7,23 @@ import ./monitor { Monitor, UnjudgedArea }
 import ./report
 import ./samples { Playtest }
 import ./stutter { Stutter }
+import ./waits { Waits }
 
 const areas = ["camp", "forest", "cave"]
 
 // One name is used at several paths, and inside itself. "" is time that no work covers.
 const paths = ["", "/AI", "/AI/Sort", "/AI/AI", "/Render/Sort", "/Sort"]
+
+const refresh_ms = 12
+
+// Render takes no time of its own, and no work is named "(frame)".
+const wait_choices: List<List<Text>> = [
+  ["Vsync"],
+  ["Vsync", "Sort"],
+  ["AI", "Vsync"],
+  ["Sort", "AI"],
+  ["Render", "(frame)"],
+]
 
 type Damage =
   | lost_frame_line
@@ -23,7 +35,12 @@ type Damage =
   | unreadable_line
 
 // A game that writes a log, and remembers what it meant by it.
-type Game { rng: random.Rng, log: Playtest = Playtest {}, played: List<Played> = [] }
+type Game {
+  rng: random.Rng,
+  has_vsync: Bool,
+  log: Playtest = Playtest {},
+  played: List<Played> = [],
+}
 
 // Plays a stretch in which one piece of work hitches every so many frames.
 fn Game.play_scene(edit self) {
@@ -40,6 +57,10 @@ fn Game.play_scene(edit self) {
     var costs = @ordinary_costs(area, culprit, running_quarters)
     if at % period < hitch_frames { costs.push((culprit, 8 + @rng.below(30))) }
     @rng.shuffle(edit costs)
+    if @has_vsync {
+      costs.push(("/Vsync", refresh_ms - costs.sum(((_, ms)) => ms) % refresh_ms))
+    }
+
     @draw(areas[area], costs, Damage.all.get(@rng.below(100)))
   }
 }
@@ -111,6 +132,7 @@ fn example_of(cause: Cause, found: Stutter) -> Example {
       own: found.frame.work[at].own,
       usual: found.usual.own[at],
     }),
+    is_excused: found.are_waits_excused,
     blamed: spelled(found.blamed_path()),
     remark: remark.map(rest => "Runs in {rest.cut('\n').0}"),
   }
@@ -133,12 +155,19 @@ fn waiting_of(area: UnjudgedArea) -> Waiting {
 }
 
 // Returns the stutters that the monitor and the model agree on.
-fn check_playtest(seed: u64, percent: Int, extra: Duration) -> List<Example> {
-  var game = Game { rng: random.new(seed) }, watcher = Monitor.new(Threshold { percent, extra })
+fn check_playtest(
+  seed: u64,
+  percent: Int,
+  extra: Duration,
+  waits: [Text] = [],
+  has_vsync: Bool = false,
+) -> List<Example> {
+  var game = Game { rng: random.new(seed), has_vsync }
+  var watcher = Monitor.new(Threshold { percent, extra }, Waits.new(waits))
   for _ in 0..=game.rng.below(5) { game.play_scene() }
   game.log.send_to(edit watcher)
 
-  stutters = model.stutters(game.played, percent, extra.micros())
+  stutters = model.stutters(game.played, percent, extra.micros(), waits)
   (found, expected) = (findings_of(watcher), model.findings(stutters))
   expect found.map(cause => cause.path) == expected.map(cause => cause.path)
   for id, cause in found { expect cause == expected[id] }
@@ -167,6 +196,26 @@ fn check_playtest(seed: u64, percent: Int, extra: Duration) -> List<Example> {
 
 test "the monitor agrees with the model" (seed: u64, percent: u8, extra_ms: u8) {
   _ = check_playtest(seed, 1 + Int(percent) % 150, Int(extra_ms) % 16 * 1ms)
+}
+
+test "the monitor agrees with the model about waits" (seed: u64, percent: u8, choice: u8) {
+  waits = wait_choices[choice % wait_choices.size]
+  _ = check_playtest(seed, 1 + Int(percent) % 150, 4ms, waits, has_vsync: true)
+}
+
+test "the made-up playtests have waits that are blamed, and waits that are spared" {
+  var blamed = 0, spared = 0
+  for seed in 0..8 {
+    named = check_playtest(u64(seed), 50, 4ms, ["Vsync"], has_vsync: true)
+    unnamed = check_playtest(u64(seed), 50, 4ms, has_vsync: true)
+    expect named.map(each => each.number) == unnamed.map(each => each.number)
+    for at, each in named {
+      if each.blamed == "/Vsync" { blamed += 1 }
+      if each.blamed != unnamed[at].blamed { spared += 1 }
+    }
+  }
+
+  expect blamed > 0 and spared > 0
 }
 
 test "the made-up playtests reach the hard cases" {

@@ -4,6 +4,7 @@ import ./event { Micros }
 import ./frame { Frame, Heading, OpenFrame }
 import ./monitor { Monitor }
 import ./stutter { Stutter }
+import ./waits { Waits }
 
 // A path, such as "Update/AI", and how many milliseconds its last name takes.
 pub type Cost = (Str, Int)
@@ -22,8 +23,8 @@ pub fn frame_of(costs: [Cost], number: Size = 1, area: Str = "camp", start: Micr
 }
 
 // Compares `slow` with an area whose ordinary frames have these costs.
-pub fn stutter_of(take slow: Frame, ordinary: [Cost]) -> Stutter {
-  var known = Baseline.new(slow.heading.area)
+pub fn stutter_of(take slow: Frame, ordinary: [Cost], waits: [Text] = []) -> Stutter {
+  var known = Baseline.new(slow.heading.area, Waits.new(waits))
   known.add(frame_of(ordinary, area: slow.heading.area))
   Stutter.new(slow, known, Threshold {})
 }

@@ -3,6 +3,7 @@ import ./baseline { Baseline, Threshold, Usual, ordinary_frames, runs_in }
 import ./event { Micros }
 import ./frame { Frame, root }
 import ./median { median, middle_of }
+import ./waits { Waits }
 
 // Work that ran in some of the ordinary frames, but too few to have a usual cost. `own` is its
 // median own time in just those.
@@ -11,14 +12,25 @@ pub data Occasional { frame_count: Size, own: Micros }
 pub type Stutter {
   pub readonly frame: Frame,
   pub readonly usual: Usual,
+  pub readonly waits: Waits,
+  pub readonly are_waits_excused: Bool,
   pub readonly blamed: Size,
   pub readonly occasional: Occasional?,  // This is about the work that's blamed.
 }
   claim @blamed < @frame.work.size and @usual.own.size == @frame.work.size
 
-  // No work's own time grew more than that of the work that's blamed.
+  claim @are_waits_excused
+    == (@waits.busy_in(@frame) > @usual.duration
+      and @waits.waiting_in(@frame) <= @usual.duration
+      and any at, work in @frame.work { not @waits.has(work) and work.own > @usual.own[at] })
+
+  // An excused wait is never blamed.
+  claim not (@are_waits_excused and @waits.has(@frame.work[@blamed]))
+
+  // Apart from those, no work's own time grew more than that of the work that's blamed.
   claim every at, work in @frame.work {
-    work.own - @usual.own[at] <= @frame.work[@blamed].own - @usual.own[@blamed]
+    (@are_waits_excused and @waits.has(work))
+      or work.own - @usual.own[at] <= @frame.work[@blamed].own - @usual.own[@blamed]
   }
 
 // Whether it tells how often the blamed work ran in the `ordinary` frames, and for how long, just
@@ -36,22 +48,40 @@ pub fn Stutter.new(take slow: Frame, known: Baseline, threshold: Threshold) -> S
   require not known.frames.is_empty()
   proved require slow.heading.area == known.area
 
-  claim identical(result.frame, old slow)
+  claim identical(result.frame, old slow) and identical(result.waits, known.waits)
   claim result.usual.is_drawn_from(known.frames.items(), old slow, threshold)
   claim result.has_due_remark(ordinary_frames(known.frames.items(), threshold))
 
   usual = known.usual_for(slow, threshold)
-  blamed = blame(slow, usual)
+  waits = known.waits
+  are_waits_excused = should_excuse(waits, slow, usual)
+  blamed = blame(slow, usual, waits, are_waits_excused)
   runs = known.ordinary_runs(slow.path(blamed), threshold, usual.duration)
   occasional = as_occasional(runs, usual.frame_count)
-  Stutter { frame: slow, usual, blamed, occasional }
+  Stutter { frame: slow, usual, waits, are_waits_excused, blamed, occasional }
+}
+
+// Work that overruns a frame misses a refresh, and then has to wait up to a frame for the next.
+// That wait is an effect of the stutter. A longer one may be a stall of its own.
+fn should_excuse(waits: Waits, slow: Frame, usual: Usual) -> Bool {
+  if waits.busy_time(slow) <= usual.duration or waits.waiting_time(slow) > usual.duration {
+    return false
+  }
+
+  for at, work in slow.work {
+    if work.own > usual.own[at] and not waits.has(work) { return true }
+  }
+
+  false
 }
 
 // Blame goes by own time, since a parent's total grows whenever its child does. Of two that grew
 // equally, it goes to the one that took longer, and then to the one that ran first.
-fn blame(slow: Frame, usual: Usual) -> Size {
+fn blame(slow: Frame, usual: Usual, waits: Waits, are_waits_excused: Bool) -> Size {
   var blamed = root
   for at, work in slow.work {
+    if are_waits_excused and waits.has(work) { continue }
+
     leader = slow.work[blamed]
     if (work.own - usual.own[at], work.own) > (leader.own - usual.own[blamed], leader.own) {
       blamed = at

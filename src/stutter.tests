@@ -1,8 +1,8 @@
 import ./frame { Heading, OpenFrame }
 import ./samples { Cost, frame_of, stutter_of }
 
-fn blamed_for(ordinary: [Cost], slow: [Cost]) -> Text {
-  stutter_of(frame_of(slow), ordinary).blamed_path().join("/")
+fn blamed_for(ordinary: [Cost], slow: [Cost], waits: [Text] = []) -> Text {
+  stutter_of(frame_of(slow), ordinary, waits).blamed_path().join("/")
 }
 
 test "blame goes to the largest increase, and not to the largest cost" {
@@ -40,4 +40,48 @@ test "time that no work covers is blamed on the frame itself" {
   open.end(11_000, "AI")
   found = stutter_of(open.finish(50_000), [("AI", 10)])
   expect found.blamed == root and found.growth(root) == 39_000 and found.excess() == 40_000
+}
+
+// Each piece of work takes so many microseconds, and "" is time that no work covers.
+fn exact_frame(costs: [(Str, Int)]) -> Frame {
+  var open = OpenFrame.new(Heading { number: 1, area: "camp", start: 0, line_number: 1 }), now = 0
+  for (name, micros) in costs {
+    if name != "" { open.start(now, name) }
+    now += micros
+    if name != "" { open.end(now, name) }
+  }
+
+  open.finish(now)
+}
+
+const on_time: [Cost] = [("Render", 13), ("Vsync", 3)]
+
+test "a wait is excused only if the work overran a usual frame, and the wait didn't" {
+  (paths, vsync, blamed) =
+    each((3001, 16_000, "Paths"), (3000, 16_000, "Vsync"), (3001, 16_001, "Vsync"))
+  slow = exact_frame([("Render", 13_000), ("Paths", paths), ("Vsync", vsync)])
+  found = stutter_of(slow, on_time, ["Vsync"])
+  expect found.blamed_path() == [blamed] and found.are_waits_excused == (blamed == "Paths")
+}
+
+test "time that no work covers can excuse a wait" {
+  slow = exact_frame([("Render", 13_000), ("", 5000), ("Vsync", 14_000)])
+  found = stutter_of(slow, on_time, ["Vsync", "(frame)"])
+  expect found.blamed == root and found.are_waits_excused
+}
+
+test "a wait isn't excused by jobs that ran together, unless one of them grew" {
+  var known = Baseline.new("camp", Waits.new(["Vsync"]))
+  for (first, second) in [("a", "b"), ("b", "c"), ("a", "c")] {
+    known.add(frame_of([(first, 6), (second, 6), ("Vsync", 4)]))
+  }
+
+  (ms, blamed) = each((6, "Vsync"), (7, "c"))
+  slow = frame_of([("a", 6), ("b", 6), ("c", ms), ("Vsync", 14)])
+  expect Stutter.new(slow, known, Threshold {}).blamed_path() == [blamed]
+}
+
+test "ties outside an excused wait are broken like any others" {
+  ordinary = [("Vsync", 3), ("a", 4), ("b", 5), ("c", 5)]
+  expect blamed_for(ordinary, [("Vsync", 14), ("a", 6), ("b", 7), ("c", 7)], ["Vsync"]) == "b"
 }

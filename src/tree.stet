@@ -19,11 +19,11 @@ pub table Column | title: Str {
 
 pub data Row { position: Size, depth: Size, total: Size }
 
-// Each piece of work is followed by its children. Among those, the branch that holds the largest
-// increase comes first, so the top rows lead straight to the work that's blamed.
+// Each piece of work is followed by its children. The top rows lead straight to the work that's
+// blamed, even if an excused wait grew more. Other branches go by the largest increase in them.
 pub fn rows(found: Stutter) -> List<Row> {
   work = found.frame.work
-  var largest = List.filled_by(work.size, at => (found.growth(at), at == found.blamed))
+  var largest = List.filled_by(work.size, at => (at == found.blamed, found.growth(at)))
   for at, each in reverse work {
     if each.parent is some(parent) and largest[at] > largest[parent] {
       largest[parent] = largest[at]

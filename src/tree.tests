@@ -22,3 +22,10 @@ test "deep work stays in sight" {
   found = stutter_of(frame_of([("Visit/".repeat(499) + "Leaf", 30)]), [("AI", 1)])
   expect lines(found)[500] == " ".repeat(16) + "[500] Leaf ◀|1|30.0|30.0|0.0|+30.0"
 }
+
+test "the work that's blamed comes before an excused wait that grew more" {
+  slow = frame_of([("Vsync", 14), ("Render", 13), ("Update/Paths", 5)])
+  found = stutter_of(slow, [("Vsync", 3), ("Render", 13)], ["Vsync"])
+  expect rows(found).map(row => slow.work[row.position].name)
+    == ["(frame)", "Update", "Paths", "Vsync", "Render"]
+}

@@ -399,3 +399,11 @@ test "with waits named, a long area doesn't push out the rest of the graph's tit
   screen.log.draw(30, on_time, "Levels/Keep/".repeat(10))
   expect screen.press("").contains("…, usually 16.0 ms (13.0 busy) · 16 frames per bar ╮")
 }
+
+test "a missed refresh is blamed on the work, once its wait is named" {
+  var named = Screen.with_vsync(["Vsync"]), unnamed = Screen.with_vsync([])
+  text = named.press("")
+  expect text.contains("10 stutters") and text.contains("Paths ◀ 1 5.0 5.0 0.0 +5.0")
+  expect text.contains("A Paths 10 32.0 ms 160.0 ms every 976.0 ms")
+  expect unnamed.press("").contains("A Vsync 10 32.0 ms 160.0 ms every 976.0 ms")
+}
