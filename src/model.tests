@@ -20,6 +20,8 @@ pub data Example {
   start: Int,
   duration: Int,
   usual_duration: Int,
+  busy: Int,
+  usual_busy: Int,
   ordinary_frames: Int,
   costs: List<Cost>,
   is_excused: Bool,
@@ -53,7 +55,9 @@ pub fn stutters(playtest: [Played], percent: Int, extra: Int, waits: [Text]) -> 
     too_long = usual + max(max(extra, 1), (usual * percent).ceil_div(100))
     for due in here.last_items(if here.size == 30 { 30 } else { 1 }) {
       if due.duration() >= too_long {
-        found.push(compare(due, usual, recent.filter(each => each.duration() < too_long), waits))
+        usual_busy = middle(recent.map(each => each.busy(waits)))
+        ordinary = recent.filter(each => each.duration() < too_long)
+        found.push(compare(due, usual, usual_busy, ordinary, waits))
       }
     }
   }
@@ -73,7 +77,13 @@ pub fn waiting(playtest: [Played]) -> List<Waiting> {
   areas.filter(each => each.count < 30)
 }
 
-fn compare(slow: Played, usual_duration: Int, ordinary: [Played], waits: [Text]) -> Example {
+fn compare(
+  slow: Played,
+  usual_duration: Int,
+  usual_busy: Int,
+  ordinary: [Played],
+  waits: [Text],
+) -> Example {
   costs = slow.own.map((path, own) => {
     Cost { path, own, usual: middle(ordinary.map(each => each.own.get(path) else 0)) }
   })
@@ -90,6 +100,8 @@ fn compare(slow: Played, usual_duration: Int, ordinary: [Played], waits: [Text])
     start: slow.start,
     duration: slow.duration(),
     usual_duration,
+    busy,
+    usual_busy,
     ordinary_frames: ordinary.size,
     remark: remark_on(blamed, ordinary),
     is_excused,

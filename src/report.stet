@@ -19,10 +19,14 @@ pub fn text(log_name: Str, of: Cause, found: Stutter) -> Text {
   var lines: List<Text> = [
     wording.summary(found),
     "",
-    "Cause:   {wording.path(found.blamed_path())}",
+    "Cause:   {wording.path(found.blamed_path())}{wording.wait_mark(found, found.blamed)}",
     "Cost:    {own} ms of its own, usually {usual} ms",
   ]
   if wording.remark(found) is some(remark) { lines.push("Remark:  {remark}") }
+  if wording.busy_and_waited(found) is some(times) {
+    lines += ["Time:    {times}", "Waits:   {found.waits.names.keys().join(", ")}"]
+  }
+
   lines += [
     "So far:  {stutters} in {of.areas.keys().join(", ")}, losing {wording.span(of.lost)}",
     "Beat:    {wording.beat(of) else "none found"}",

@@ -28,6 +28,32 @@ test "a report has the cause, where to find the frame, and the whole tree" {
     """
 }
 
+test "with waits named, a report splits the frame's time, and lists and marks them" {
+  slow = frame_of([("Render", 13), ("Paths", 5), ("Vsync", 14)], 60)
+  found = stutter_of(slow, [("Render", 13), ("Vsync", 3)], ["Vsync", " Jobs ", "Vsync"])
+  expect text("game.log", Cause.new(found), found) == """
+    Frame 60 in camp took 32.0 ms, usually 16.0 ms
+
+    Cause:   Paths
+    Cost:    5.0 ms of its own, usually 0.0 ms
+    Time:    Busy 18.0 ms, usually 13.0 ms. Waited 14.0 ms, excused
+    Waits:   Vsync, Jobs
+    So far:  1 stutter in camp, losing 16.0 ms
+    Beat:    none found
+    Log:     game.log, line 1, time 0
+
+    Times are in ms. Own time leaves out children.
+    Usual is the median of 1 ordinary frame in camp.
+
+    Calls  Total   Own  Usual own  Change  Work
+        1   32.0   0.0        0.0     0.0  (frame)
+        1    5.0   5.0        0.0    +5.0    Paths ◀
+        1   14.0  14.0        3.0   +11.0    Vsync (wait)
+        1   13.0  13.0       13.0     0.0    Render
+
+    """
+}
+
 test "escapes in the log don't reach whoever prints the report" {
   found = stutter_of(frame_of([("\x1b[2J", 30)], area: "\x1b[H"), [("AI", 1)])
   expect not text("game.log", Cause.new(found), found).contains("\x1b")

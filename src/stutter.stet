@@ -1,5 +1,5 @@
 // A slow frame, set beside the ordinary frames of its area, and the work that's to blame for it.
-import ./baseline { Baseline, Threshold, Usual, ordinary_frames, runs_in }
+import ./baseline { Baseline, Threshold, Usual, median_busy, ordinary_frames, runs_in }
 import ./event { Micros }
 import ./frame { Frame, root }
 import ./median { median, middle_of }
@@ -13,6 +13,7 @@ pub type Stutter {
   pub readonly frame: Frame,
   pub readonly usual: Usual,
   pub readonly waits: Waits,
+  pub readonly usual_busy: Micros,
   pub readonly are_waits_excused: Bool,
   pub readonly blamed: Size,
   pub readonly occasional: Occasional?,  // This is about the work that's blamed.
@@ -50,6 +51,7 @@ pub fn Stutter.new(take slow: Frame, known: Baseline, threshold: Threshold) -> S
 
   claim identical(result.frame, old slow) and identical(result.waits, known.waits)
   claim result.usual.is_drawn_from(known.frames.items(), old slow, threshold)
+  claim result.usual_busy == median_busy(known.frames.items(), known.waits)
   claim result.has_due_remark(ordinary_frames(known.frames.items(), threshold))
 
   usual = known.usual_for(slow, threshold)
@@ -58,7 +60,15 @@ pub fn Stutter.new(take slow: Frame, known: Baseline, threshold: Threshold) -> S
   blamed = blame(slow, usual, waits, are_waits_excused)
   runs = known.ordinary_runs(slow.path(blamed), threshold, usual.duration)
   occasional = as_occasional(runs, usual.frame_count)
-  Stutter { frame: slow, usual, waits, are_waits_excused, blamed, occasional }
+  Stutter {
+    frame: slow,
+    usual,
+    waits,
+    usual_busy: known.usual_busy(),
+    are_waits_excused,
+    blamed,
+    occasional,
+  }
 }
 
 // Work that overruns a frame misses a refresh, and then has to wait up to a frame for the next.
@@ -98,6 +108,8 @@ fn as_occasional(take runs: List<Micros>, ordinary_count: Size) -> Occasional? {
 
 // How much more of its own time this piece of work took than usual. It's negative if it took less.
 pub fn Stutter.growth(self, at: Size) -> Int { @frame.work[at].own - @usual.own[at] }
+
+pub fn Stutter.is_wait(self, at: Size) -> Bool { @waits.has(@frame.work[at]) }
 
 // If anything took longer than usual, work that didn't is never blamed, however much it costs.
 pub proof fn steady_work_is_never_blamed(found: Stutter, at: Size) {

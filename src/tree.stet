@@ -6,8 +6,6 @@ import ./wording
 // Deeper rows show their depth as a number, so that their names stay in sight.
 const max_indent = 8
 
-pub const blame_mark = " ◀"
-
 pub table Column | title: Str {
   work           | "Work"
   calls          | "Calls"
@@ -47,15 +45,18 @@ pub fn rows(found: Stutter) -> List<Row> {
 pub fn cell(found: Stutter, row: Row, column: Column) -> Text {
   work = found.frame.work[row.position]
   match column {
-    :work => indent(row.depth)
-      + work.name
-      + if row.position == found.blamed { blame_mark } else { "" }
+    :work => indent(row.depth) + work.name + marks(found, row)
     :calls => "{work.calls}"
     :total => wording.ms(row.total)
     :own => wording.ms(work.own)
     :usual => wording.ms(found.usual.own[row.position])
     :change => wording.change(found.growth(row.position))
   }
+}
+
+// What follows the name in this row.
+pub fn marks(found: Stutter, row: Row) -> Text {
+  wording.wait_mark(found, row.position) + if row.position == found.blamed { " ◀" } else { "" }
 }
 
 fn indent(depth: Size) -> Text {

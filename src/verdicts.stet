@@ -1,6 +1,6 @@
 // Which of an area's frames are stutters, given all the whole frames that have been `seen` there.
 // Only claims use this. Its numbers come from NOTES.md, and not from the code that it judges.
-import ./baseline { Threshold, median_duration, ordinary_frames, recent }
+import ./baseline { Threshold, median_busy, median_duration, ordinary_frames, recent }
 import ./frame { Frame }
 import ./median { middle_of }
 import ./stutter { Stutter }
@@ -46,6 +46,7 @@ pub spec fn is_verdict_on(found: Stutter, seen: [Frame], at: Int, threshold: Thr
   seen.get(at) is some(each)
     and identical(found.frame, each)
     and found.usual.is_drawn_from(peers(seen, at), each, threshold)
+    and found.usual_busy == median_busy(peers(seen, at), found.waits)
     and found.has_due_remark(ordinary_frames(peers(seen, at), threshold))
 }
 

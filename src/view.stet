@@ -212,14 +212,22 @@ fn cause_list(edit state: App, shown: Choice, max_rows: Size) {
 
 fn cause_cell(state: App, id: CauseId, column: Size) {
   shown = state.monitor.causes[id]
+  worst = shown.worst.examples[0]
   match column {
     0 => ui.label(graph.letter(id), style: graph.style(id))
-    1 => ui.with_size(height: :fixed(1), (columns, _) => ui.label(fit_path(shown.path, columns)))
+    1 => path_cell(shown.path, wording.wait_mark(worst, worst.blamed))
     2 => number_cell("{shown.count}", 5)
-    3 => number_cell(wording.span(shown.worst.examples[0].frame.duration * 1us), 9)
+    3 => number_cell(wording.span(worst.frame.duration * 1us), 9)
     4 => number_cell(wording.span(shown.lost), 9)
     else => number_cell(wording.beat(shown) else "-", 14)
   }
+}
+
+fn path_cell(names: [Text], mark: Str) {
+  ui.with_size(height: :fixed(1), (columns, _) => {
+    path = fit_path(names, max(columns - tui.display_width(mark), 0))
+    ui.label(fit_between("", path, mark, columns))
+  })
 }
 
 // The padding keeps a column still until its numbers need more room.
@@ -241,6 +249,7 @@ fn example_panel(edit state: App, shown: Choice) {
   kept = state.monitor.causes[shown.cause].worst.examples.size
   place = if state.rank_of(shown) is some(rank) { "{rank + 1}/{kept}" } else { "Outranked" }
   ui.panel("{place} · {wording.summary(shown.example)}", () => {
+    if wording.busy_and_waited(shown.example) is some(times) { ui.text(times) }
     if wording.remark(shown.example) is some(remark) { ui.text(remark, style: warning) }
     work_tree(edit state, shown)
   })
@@ -266,17 +275,19 @@ fn tree_cell(found: Stutter, row: tree.Row, column: tree.Column) {
   is_blamed = row.position == found.blamed
   style = if is_blamed { alarm } else { Style {} }
   match column {
-    :work if is_blamed => blamed_name(text.trim_suffix(tree.blame_mark))
-    :work => ui.label(text)
+    :work => {
+      marks = tree.marks(found, row)
+      marked_name(text.trim_suffix(marks), marks, style)
+    }
     else => number_cell(text, 7, style)
   }
 }
 
-// A name that's too long is cut short to leave room for the mark.
-fn blamed_name(name: Str) {
-  ui.with_size(height: :fixed(1), (columns, _) => ui.row(() => {
-    room = max(columns - tui.display_width(tree.blame_mark), 0)
-    ui.label(name, style: alarm, width: :at_most(room))
-    ui.label(tree.blame_mark, style: alarm)
-  }))
+// A name that's too long is cut short to leave room for its marks.
+fn marked_name(name: Str, marks: Str, style: Style) {
+  if marks.is_empty() { return ui.label(name, style: style) }
+
+  ui.with_size(height: :fixed(1), (columns, _) => {
+    ui.label(fit_between("", name, marks, columns), style: style)
+  })
 }

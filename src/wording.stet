@@ -31,6 +31,19 @@ pub fn summary(found: Stutter) -> Text {
   "{place} took {ms(found.frame.duration)} ms, usually {ms(found.usual.duration)} ms"
 }
 
+// What follows the name of this piece of work.
+pub fn wait_mark(found: Stutter, at: Size) -> Str {
+  if found.is_wait(at) { " (wait)" } else { "" }
+}
+
+pub fn busy_and_waited(found: Stutter) -> Text? {
+  if found.waits.is_empty() { return none }
+
+  (busy, waited) = (found.waits.busy_time(found.frame), found.waits.waiting_time(found.frame))
+  excuse = if found.are_waits_excused and waited > 0 { ", excused" } else { "" }
+  "Busy {ms(busy)} ms, usually {ms(found.usual_busy)} ms. Waited {ms(waited)} ms{excuse}"
+}
+
 // Work that most frames skip usually costs nothing, so without this it would seem to have grown.
 pub fn remark(found: Stutter) -> Text? {
   runs = try found.occasional
