@@ -2,6 +2,7 @@
 import ./cause { CauseId }
 import ./monitor { Monitor }
 import ./stutter { Stutter }
+import ./timeline { Measure }
 
 const max_frames_per_bar = 1024
 
@@ -14,7 +15,8 @@ pub type Status = catching_up | following | waiting | failing(reason: Text)
 // Without a `tree_row`, the cursor is on the work that's blamed.
 pub data Choice { cause: CauseId, example: Stutter, tree_row: Size? = none }
 
-pub type SaveResult = saved(path: Text) | not_saved(reason: Text)
+// The answer to the latest key.
+pub type Notice = saved(path: Text) | not_saved(reason: Text) | no_waits
 
 pub type Dialog = keys | broken_frames
 
@@ -25,8 +27,9 @@ pub type App {
   pub readonly status: Status = :catching_up,
   pub dialog: Dialog? = none,
   pub readonly is_tree_enlarged: Bool = false,
-  pub last_save: SaveResult? = none,
+  pub notice: Notice? = none,
   pub readonly frames_per_bar: Size = 16,
+  pub readonly measure: Measure = :frame_time,
 
   // It holds a copy of the stutter, so that worse ones can't take it away while it's being read.
   choice: Choice? = none,
@@ -53,6 +56,14 @@ pub fn App.zoom_in(edit self) { @frames_per_bar = max(@frames_per_bar / 2, 1) }
 
 pub fn App.zoom_out(edit self) {
   @frames_per_bar = min(@frames_per_bar * 2, max_frames_per_bar)
+}
+
+pub fn App.switch_measure(edit self) {
+  if @monitor.waits.is_empty() {
+    @notice = :no_waits
+  } else {
+    @measure = if @measure is :frame_time { :busy_time } else { :frame_time }
+  }
 }
 
 // The cause that has lost players the most time comes first.

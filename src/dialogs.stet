@@ -14,6 +14,7 @@ const keys = [
   ("Esc", "Go back to showing the costliest cause"),
   ("s", "Save this stutter for a bug report"),
   ("+ -", "Zoom the graph"),
+  ("w", "Switch the graph between frame and busy time"),
   ("b", "List the broken and unjudged frames"),
   ("q", "Quit"),
 ]

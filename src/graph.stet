@@ -1,8 +1,8 @@
-// Draws frame times as bars, with a mark under each stutter and each broken frame.
+// Draws frame times or busy times as bars, with a mark under each stutter and each broken frame.
 import extra/tui { Color, Style }
 import ./cause { CauseId }
 import ./event { Micros }
-import ./timeline { Bar }
+import ./timeline { Bar, Measure }
 import ./wording
 
 // The columns to the left of the first bar.
@@ -23,7 +23,14 @@ pub fn letter(cause: CauseId) -> Str { letters.slice(cause, cause + 1) else "*" 
 
 pub fn style(cause: CauseId) -> Style { Style { color: cause_colors[cause % cause_colors.size] } }
 
-pub fn draw(edit canvas: tui.Frame, bars: [Bar], usual: Micros?, selected: CauseId?) {
+// The scale is that of the frame times for either measure, so that the two pictures compare.
+pub fn draw(
+  edit canvas: tui.Frame,
+  bars: [Bar],
+  measure: Measure,
+  usual: Micros?,
+  selected: CauseId?,
+) {
   height = canvas.rows - 1
   if height < 1 { return }
 
@@ -35,7 +42,7 @@ pub fn draw(edit canvas: tui.Frame, bars: [Bar], usual: Micros?, selected: Cause
   }
 
   for at, bar in bars {
-    draw_bar(edit canvas, axis_width + at, bar, top)
+    draw_bar(edit canvas, axis_width + at, bar, measure, top)
     if bar.cause is some(cause) {
       mark = Style { ..style(cause), bold: true, underline: cause == selected }
       canvas.put(axis_width + at, height, letter(cause), mark)
@@ -56,13 +63,14 @@ fn top_of(bars: [Bar], usual: Micros?) -> Int {
   max(top, 1)
 }
 
-fn draw_bar(edit canvas: tui.Frame, column: Int, bar: Bar, top: Int) {
+fn draw_bar(edit canvas: tui.Frame, column: Int, bar: Bar, measure: Measure, top: Int) {
+  time = bar.time(measure)
   height = canvas.rows - 1
   paint = if bar.cause is some(cause) { style(cause) } else { Style { color: :green } }
-  eighths = (F64(bar.longest) * F64(height * 8) / F64(top)).ceil().to_int_clamped(0, height * 8)
+  eighths = (F64(time) * F64(height * 8) / F64(top)).ceil().to_int_clamped(0, height * 8)
   for level in 0..height {
     canvas.put(column, height - 1 - level, blocks[(eighths - level * 8).clamp(0, 8)], paint)
   }
 
-  if bar.longest > top { canvas.put(column, 0, "▲", paint) }
+  if time > top { canvas.put(column, 0, "▲", paint) }
 }

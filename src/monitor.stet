@@ -226,7 +226,7 @@ fn Monitor.add_whole(edit self, take whole: Frame) {
 
   proof verdicts.unjudged_count_moves(@whole_frames, whole)
   @whole_frames = proof_only(@whole_frames + [whole])
-  @timeline.add_whole(whole.duration)
+  @timeline.add_whole(whole.duration, @waits.busy_time(whole))
   area = whole.heading.area
   edit known = @baselines.get_or_insert_by(area, () => Baseline.new(area, @waits))
   known.add(whole)

@@ -190,6 +190,7 @@ fn check_playtest(
   for at, each in game.played {
     expect bars[at].has_broken == not each.is_whole
     expect bars[at].longest == if each.is_whole { each.duration() } else { 0 }
+    expect bars[at].busiest == if each.is_whole { each.busy(waits) } else { 0 }
     expect bars[at].cause.map(id => found[id].path) == blamed.get(each.number)
   }
 

@@ -6,14 +6,31 @@ import ./event { Micros }
 const max_frames = 65_536
 
 // One frame, or several that share a column of the graph.
-pub data Bar { longest: Micros = 0, cause: CauseId? = none, has_broken: Bool = false }
+pub data Bar {
+  longest: Micros = 0,
+  busiest: Micros = 0,  // The greatest busy time, which needn't be that of the longest frame.
+  cause: CauseId? = none,
+  has_broken: Bool = false,
+}
+
+// What the height of a bar stands for.
+pub type Measure = frame_time | busy_time
+
+pub fn Bar.time(self, measure: Measure) -> Micros {
+  match measure {
+    :frame_time => @longest
+    :busy_time => @busiest
+  }
+}
 
 // Frames are numbered from 1, in the order in which they're added.
 pub type Timeline { pub readonly frame_count: Size = 0, latest: Deque<Bar> = Deque() }
 
 pub fn Timeline.new() -> Timeline { Timeline {} }
 
-pub fn Timeline.add_whole(edit self, duration: Micros) { @add(Bar { longest: duration }) }
+pub fn Timeline.add_whole(edit self, duration: Micros, busy: Micros) {
+  @add(Bar { longest: duration, busiest: busy })
+}
 
 pub fn Timeline.add_broken(edit self) { @add(Bar { has_broken: true }) }
 
@@ -49,6 +66,7 @@ fn Timeline.merge(self, from: Int, to: Int, preferred: CauseId?) -> Bar {
   for at in from..to {
     each = @latest[at]
     bar.longest = max(bar.longest, each.longest)
+    bar.busiest = max(bar.busiest, each.busiest)
     bar.has_broken = bar.has_broken or each.has_broken
     priority = (each.cause == preferred, Int(each.longest))
     if each.cause is not none and priority > best { (bar.cause, best) = (each.cause, priority) }

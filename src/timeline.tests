@@ -1,6 +1,6 @@
 fn timeline_of(durations: [Micros]) -> Timeline {
   var timeline = Timeline.new()
-  for duration in durations { timeline.add_whole(duration) }
+  for duration in durations { timeline.add_whole(duration, 0) }
   timeline
 }
 
@@ -10,6 +10,14 @@ test "each bar is the longest of its frames" (durations: List<Micros>, count: u8
   expected = durations.chunks(zoom).map(chunk => chunk.max() else panic("no chunk is empty"))
   expect timeline_of(durations).bars(count, zoom, none).map(bar => bar.longest)
     == expected.last_items(count)
+}
+
+test "a busy bar is the busiest of its whole frames, even if another is longer" {
+  var timeline = Timeline.new()
+  timeline.add_whole(16, 15)
+  timeline.add_whole(90, 13)
+  timeline.add_broken()
+  expect timeline.bars(1, 4, none) == [Bar { longest: 90, busiest: 15, has_broken: true }]
 }
 
 test "a bar shows the preferred cause, or else that of its longest stutter" {
@@ -23,7 +31,7 @@ test "a bar shows the preferred cause, or else that of its longest stutter" {
 test "a bar shows a broken frame that whole ones follow" {
   var timeline = timeline_of([40])
   timeline.add_broken()
-  timeline.add_whole(50)
+  timeline.add_whole(50, 0)
   expect timeline.bars(1, 4, none) == [Bar { longest: 50, has_broken: true }]
 }
 

@@ -1,7 +1,7 @@
 // What the screen shows, and what each key does.
 import extra/term_ui as ui
 import extra/tui { Style }
-import ./app { App, Choice, SaveResult }
+import ./app { App, Choice, Notice }
 import ./cause { CauseId }
 import ./dialogs
 import ./event { Micros }
@@ -46,17 +46,18 @@ pub fn show(edit state: App) {
   footer(edit state)
 }
 
-// The result of a save takes the place of the help until the next key.
+// A notice takes the place of the help until the next key.
 fn footer(edit state: App) {
   ui.intercept_keys(_ => {
-    state.last_save = none
+    state.notice = none
     false
   })
 
-  match state.last_save {
+  match state.notice {
     none => ui.key_help()
     some(:saved(path)) => ui.text("Saved {path}", style: Style { color: :green })
     some(:not_saved(reason)) => ui.text("Not saved: {reason}", style: alarm)
+    some(:no_waits) => ui.text("To see busy time, name a wait by --wait NAME.", style: warning)
   }
 }
 
@@ -124,17 +125,20 @@ fn graph_panel(edit state: App) {
     ui.panel(title, height: :fill, () => ui.canvas((edit canvas) => {
       count = max(canvas.columns - graph.axis_width, 0)
       bars = state.monitor.timeline.bars(count, state.frames_per_bar, selected)
-      graph.draw(edit canvas, bars, usual, selected)
+      graph.draw(edit canvas, bars, state.measure, usual, selected)
     }))
   })
 
   if ui.is_pressed(:char('+')) or ui.is_pressed(:char('=')) { state.zoom_in() }
   if ui.is_pressed(:char('-'), help: "zoom out") { state.zoom_out() }
+  if ui.is_pressed(:char('w')) { state.switch_measure() }
 }
 
 fn graph_title(state: App, usual: Micros?, columns: Int) -> Text {
   watcher = state.monitor
-  settings = " · {state.frames_per_bar.with_noun("frame", "frames")} per bar"
+  var settings = " · {state.frames_per_bar.with_noun("frame", "frames")} per bar"
+  if state.measure is :busy_time { settings.add(" · busy") }
+
   area = watcher.area else return "No frames yet{settings}"
   (intro, times) = match usual {
     none => ("Learning what's usual in ", "")
@@ -167,7 +171,7 @@ fn stutter_browser(edit state: App) {
   if ui.is_pressed(:right, help: "next example") { state.step_example(1) }
   if ui.is_pressed(:enter, help: "tree") { state.toggle_tree() }
   if ui.is_pressed(:escape) { state.go_back() }
-  if ui.is_pressed(:char('s'), help: "save") { state.last_save = save(edit state, shown) }
+  if ui.is_pressed(:char('s'), help: "save") { state.notice = save(edit state, shown) }
 }
 
 fn empty_cause_list(unjudged_count: Size) {
@@ -179,7 +183,7 @@ fn empty_cause_list(unjudged_count: Size) {
   })
 }
 
-fn save(edit state: App, shown: Choice) -> SaveResult {
+fn save(edit state: App, shown: Choice) -> Notice {
   if state.has_just_changed() {
     state.choose_shown()
     return :not_saved("this stutter had only just appeared. Press s again to save it.")

@@ -345,6 +345,7 @@ test "the screen accounts for every frame that isn't judged" (visits: [Visit; 30
 test "? lists the keys, and q still quits" {
   var screen = Screen.new()
   expect screen.press("?").contains("Zoom the graph")
+  expect screen.press("").contains("w Switch the graph between frame and busy time")
   _ = screen.press("q")
   expect screen.session.has_quit()
 }
@@ -459,4 +460,49 @@ test "a long name doesn't push out the mark of a wait" {
   text = screen.press("")
   expect text.contains("A … > Renderer::") and text.contains("… (wait) 10 41.0 ms")
   expect text.contains("… (wait) ◀ 1 40.0") and text.contains("… (wait) 1 1.0")
+}
+
+fn graph_in(screen: Str) -> List<Text> {
+  screen.lines()[2..7].map(line => "{line.trim_prefix("│").trim_suffix("│").trim_end()}")
+}
+
+test "w switches the bars to busy time and back, and leaves the rest of the screen" {
+  var screen = Screen.with_vsync(["Vsync"])
+  before = screen.render().text()
+  _ = screen.press("w")
+  after = screen.render().text()
+  expect graph_in(before) == [
+    " 32.0 ms┤   █   █   █  █   █   █   █  █   █   █",
+    "        │   █   █   █  █   █   █   █  █   █   █",
+    " 16.0 ms┤██████████████████████████████████████",
+    "        │██████████████████████████████████████",
+    "            A   A   A  A   A   A   A  A   A   A",
+  ]
+  expect graph_in(after) == [
+    " 32.0 ms┤",
+    "        │   ▂   ▂   ▂  ▂   ▂   ▂   ▂  ▂   ▂   ▂",
+    " 16.0 ms┤▅▅▅█▅▅▅█▅▅▅█▅▅█▅▅▅█▅▅▅█▅▅▅█▅▅█▅▅▅█▅▅▅█",
+    "        │██████████████████████████████████████",
+    "            A   A   A  A   A   A   A  A   A   A",
+  ]
+  expect after.contains("Now in camp, usually 16.0 ms (13.0 busy) · 16 frames per bar · busy ─")
+  expect after.lines()[7..] == before.lines()[7..]
+  _ = screen.press("w")
+  expect screen.render().text() == before
+}
+
+test "the title says busy before an area is learned, too" {
+  var screen = Screen.with_empty_log(waits: ["Vsync"])
+  expect screen.press("w").contains("No frames yet · 16 frames per bar · busy ─")
+  screen.log.draw(29, on_time)
+  expect screen.press("").contains("Learning what's usual in camp · 16 frames per bar · busy ─")
+}
+
+test "with no waits named, w only says to name one, until the next key" {
+  var screen = Screen.with_vsync([])
+  before = screen.render().text()
+  expect screen.press("w").contains("--wait")
+  expect screen.render().text().lines()[..23] == before.lines()[..23]
+  _ = screen.press("x")
+  expect screen.render().text() == before
 }
