@@ -85,6 +85,11 @@ pub spec fn Frame.has_run(self, path: [Text]) -> Bool {
   any at in 0..@work.size { @path_to(at) == path }
 }
 
+// The frame itself doesn't count.
+pub spec fn Frame.has_work_named(self, name: Text) -> Bool {
+  any each in @work { each.parent is not none and each.name == name }
+}
+
 // Work that didn't run in this frame cost nothing.
 pub spec fn Frame.own_time_of(self, path: [Text]) -> Micros {
   found = range_list(0, @work.size).find_where(at => @path_to(at) == path) else return 0

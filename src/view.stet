@@ -73,6 +73,33 @@ fn header(state: App) {
   })
 
   if state.status is :failing(reason) { ui.text("Can't read the log: {reason}", style: alarm) }
+
+  names = state.monitor.suspect_names()
+  if not names.is_empty() {
+    ui.with_size(height: :fixed(1), (columns, _) => {
+      ui.label(name_warning(names, columns), style: warning)
+    })
+  }
+}
+
+// The names that don't fit are counted, apart from the first, which is cut short.
+fn name_warning(names: [Text], columns: Size) -> Text {
+  intro = "No work named \""
+  var listed = "{intro}{names[0]}\""
+  var line = fit_between(intro, names[0], "\"{and_more(names.size - 1)}", columns)
+  for at in 1..names.size {
+    listed.add(", \"{names[at]}\"")
+    if tui.display_width(listed) > columns { break }
+
+    longer = listed + and_more(names.size - at - 1)
+    if tui.display_width(longer) <= columns { line = longer }
+  }
+
+  line
+}
+
+fn and_more(count: Int) -> Text {
+  if count == 0 { "" } else { " and {count.with_commas()} more" }
 }
 
 fn header_items(state: App) -> List<HeaderItem> {

@@ -19,8 +19,8 @@ fn Screen.with_empty_log(columns: Int = 80, rows: Int = 24, waits: [Text] = []) 
 }
 
 // The log begins with 40 ordinary frames.
-fn Screen.new(columns: Int = 80, rows: Int = 24) -> Screen {
-  var screen = Screen.with_empty_log(columns, rows)
+fn Screen.new(columns: Int = 80, rows: Int = 24, waits: [Text] = []) -> Screen {
+  var screen = Screen.with_empty_log(columns, rows, waits)
   screen.log.draw(40, [("Update/AI", 2), ("Render", 8)])
   screen
 }
@@ -361,7 +361,7 @@ test "Enter gives the tree the whole screen, and holds it there" {
 }
 
 test "any keys work at any size, while stutters arrive" (columns: u8, rows: u8, choices: [u8; 12]) {
-  var screen = Screen.new(Int(columns) / 2, Int(rows) / 6)
+  var screen = Screen.new(Int(columns) / 2, Int(rows) / 6, each<List<Text>>([], ["Step", "Typo"]))
   for choice in choices {
     if choice % 3 == 0 { screen.stutter("Job {choice % 4}/Step", Int(choice)) }
     _ = screen.render()
@@ -505,4 +505,55 @@ test "with no waits named, w only says to name one, until the next key" {
   expect screen.render().text().lines()[..23] == before.lines()[..23]
   _ = screen.press("x")
   expect screen.render().text() == before
+}
+
+test "a name is warned of from 30 whole frames, until it has run in one" {
+  var screen = Screen.with_empty_log(waits: ["vsync", " Paths ", "vsync"])
+  screen.log.draw(29, on_time)
+  expect not screen.press("").contains("No work named")
+  screen.log.draw(1, on_time)
+  expect screen.press("").contains(`No work named "vsync", "Paths" ╭`)
+  screen.log.draw(29, on_time)
+  screen.log.draw(1, missed_refresh)
+  expect screen.press("").contains(`No work named "vsync" ╭`)
+
+  for words in ["frame camp", "start vsync", "end vsync", "end AI", "drawn"] {
+    screen.log.log(words)
+  }
+
+  expect screen.press("").contains(`No work named "vsync" ╭`)
+  screen.log.draw(1, [("Render/vsync", 0)])
+  screen.log.draw(each(0, 200), on_time)
+  expect not screen.press("").contains("No work named")
+}
+
+test "the warning counts whole frames in any area, and the frame itself has no name" {
+  var screen = Screen.with_empty_log(waits: ["(frame)"])
+  screen.log.draw(29, on_time)
+  screen.log.log("drawn")
+  expect not screen.press("").contains("No work named")
+  screen.log.draw(1, on_time, "cave")
+  expect screen.press("").contains(`No work named "(frame)" ╭`)
+}
+
+test "each name in the warning is either shown or counted" (
+  sizes: [u8; 12],
+  count: u8,
+  spare_columns: u8,
+) {
+  names = List.filled_by(1 + Int(count) % 12, at => "{at}" + "x".repeat(Int(sizes[at]) % 24))
+  var screen = Screen.with_empty_log(60 + Int(spare_columns) % 60, waits: names)
+  screen.log.draw(30, on_time)
+  text = screen.render().text()
+  line = text.lines()[1].trim_end()
+  shown = line.count("\"") / 2
+  quoted = names[..shown].map(name => "\"{name}\"").join(", ")
+  rest = if shown < names.size { " and {names.size - shown} more" } else { "" }
+  expect shown > 0 and line == "No work named {quoted}{rest}"
+}
+
+test "the warning shows as many names as fit, and at least a part of the first" {
+  names: List<Text> = ["Wait for vsync", "a", "b"]
+  expect name_warning(names, 40) == `No work named "Wait for vsync", "a", "b"`
+  expect name_warning(names, 39) == `No work named "Wait for vs…" and 2 more`
 }
