@@ -56,19 +56,12 @@ pub fn Stutter.new(take slow: Frame, known: Baseline, threshold: Threshold) -> S
 
   usual = known.usual_for(slow, threshold)
   waits = known.waits
+  usual_busy = if waits.is_empty() { usual.duration } else { known.usual_busy() }
   are_waits_excused = should_excuse(waits, slow, usual)
   blamed = blame(slow, usual, waits, are_waits_excused)
   runs = known.ordinary_runs(slow.path(blamed), threshold, usual.duration)
   occasional = as_occasional(runs, usual.frame_count)
-  Stutter {
-    frame: slow,
-    usual,
-    waits,
-    usual_busy: known.usual_busy(),
-    are_waits_excused,
-    blamed,
-    occasional,
-  }
+  Stutter { frame: slow, usual, waits, usual_busy, are_waits_excused, blamed, occasional }
 }
 
 // Work that overruns a frame misses a refresh, and then has to wait up to a frame for the next.
