@@ -66,7 +66,7 @@ pub spec fn median_duration(frames: [Frame]) -> Micros {
 }
 
 pub spec fn median_busy(frames: [Frame], waits: Waits) -> Micros {
-  middle_of(frames.map(each => waits.busy_time(each)))
+  middle_of(frames.map(each => waits.busy_in(each)))
 }
 
 pub spec fn ordinary_frames(frames: [Frame], threshold: Threshold) -> [Frame] {
@@ -101,7 +101,7 @@ pub type Baseline {
 }
   claim @frames.size <= 120
   claim every each in @frames { each.heading.area == @area }
-  claim @busy_times.items() == @frames.items().map(each => @waits.busy_time(each))
+  claim @busy_times.items() == @frames.items().map(each => @waits.busy_in(each))
 
 pub fn Baseline.new(area: Str, take waits: Waits = Waits.new()) -> Baseline {
   Baseline { area, waits }

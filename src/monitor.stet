@@ -70,6 +70,8 @@ pub type Monitor {
   claim every path, id in @cause_ids { id < @causes.size and @causes[id].path == path }
   claim every each in @causes { identical(each.stutters, blamed_on(@stutters, each.path)) }
 
+  claim every found in @stutters { identical(found.waits, @waits) }
+
   // No stutter is without a cause.
   claim every found in @stutters {
     any each in @causes { found.is_blamed_on(each.path) }
@@ -291,6 +293,7 @@ fn new_stutters(
 
   claim are_verdicts(result, seen, verdicts.first_due(seen), seen.size, threshold)
   claim every found in result { found.frame.heading.area == known.area }
+  claim every found in result { identical(found.waits, known.waits) }
   claim every found in result { found.frame.duration > found.usual.duration }
 
   count = known.frames.size
@@ -319,7 +322,7 @@ fn new_stutters(
 }
 
 fn Monitor.add_stutter(edit self, take found: Stutter) {
-  proved require found.frame.duration > found.usual.duration
+  proved require found.frame.duration > found.usual.duration and identical(found.waits, @waits)
 
   claim identical(@stutters, old @stutters + [old found])
 

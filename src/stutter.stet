@@ -20,10 +20,7 @@ pub type Stutter {
 }
   claim @blamed < @frame.work.size and @usual.own.size == @frame.work.size
 
-  claim @are_waits_excused
-    == (@waits.busy_in(@frame) > @usual.duration
-      and @waits.waiting_in(@frame) <= @usual.duration
-      and any at, work in @frame.work { not @waits.has(work) and work.own > @usual.own[at] })
+  claim @are_waits_excused == are_excused(@waits, @frame, @usual)
 
   // An excused wait is never blamed.
   claim not (@are_waits_excused and @waits.has(@frame.work[@blamed]))
@@ -33,6 +30,14 @@ pub type Stutter {
     (@are_waits_excused and @waits.has(work))
       or work.own - @usual.own[at] <= @frame.work[@blamed].own - @usual.own[@blamed]
   }
+
+spec fn are_excused(waits: Waits, slow: Frame, usual: Usual) -> Bool {
+  waits.busy_in(slow) > usual.duration
+    and waits.waiting_in(slow) <= usual.duration
+    and any at, work in slow.work {
+      not waits.has(work) and usual.own.get(at) is some(cost) and work.own > cost
+    }
+}
 
 // Whether it tells how often the blamed work ran in the `ordinary` frames, and for how long, just
 // if that's in at least one of them and no more than half.
@@ -67,6 +72,10 @@ pub fn Stutter.new(take slow: Frame, known: Baseline, threshold: Threshold) -> S
 // Work that overruns a frame misses a refresh, and then has to wait up to a frame for the next.
 // That wait is an effect of the stutter. A longer one may be a stall of its own.
 fn should_excuse(waits: Waits, slow: Frame, usual: Usual) -> Bool {
+  proved require usual.own.size == slow.work.size
+
+  claim result == are_excused(waits, slow, usual)
+
   if waits.busy_time(slow) <= usual.duration or waits.waiting_time(slow) > usual.duration {
     return false
   }
@@ -81,6 +90,14 @@ fn should_excuse(waits: Waits, slow: Frame, usual: Usual) -> Bool {
 // Blame goes by own time, since a parent's total grows whenever its child does. Of two that grew
 // equally, it goes to the one that took longer, and then to the one that ran first.
 fn blame(slow: Frame, usual: Usual, waits: Waits, are_waits_excused: Bool) -> Size {
+  proved require usual.own.size == slow.work.size
+
+  claim result < slow.work.size and not (are_waits_excused and waits.has(slow.work[result]))
+  claim every at, work in slow.work {
+    (are_waits_excused and waits.has(work))
+      or work.own - usual.own[at] <= slow.work[result].own - usual.own[result]
+  }
+
   var blamed = root
   for at, work in slow.work {
     if are_waits_excused and waits.has(work) { continue }
@@ -109,6 +126,24 @@ pub proof fn steady_work_is_never_blamed(found: Stutter, at: Size) {
   require at < found.frame.work.size and found.frame.work[at].own > found.usual.own[at]
 
   claim found.growth(found.blamed) > 0
+}
+
+// A stall of more than a usual frame is never explained away: if it grew most, it gets the blame.
+pub proof fn a_stall_is_never_excused(found: Stutter, at: Size) {
+  require at < found.frame.work.size and found.frame.work[at].own > found.usual.duration
+  require every other in 0..found.frame.work.size {
+    other == at or found.growth(other) < found.growth(at)
+  }
+
+  claim found.blamed == at
+}
+
+// Work that the user didn't name can't escape blame, even if it holds a wait or runs inside one.
+pub proof fn only_named_work_is_excused(found: Stutter, at: Size) {
+  require at < found.frame.work.size
+  require at == root or not found.waits.names.has(found.frame.work[at].name)
+
+  claim found.growth(at) <= found.growth(found.blamed)
 }
 
 // How much longer than usual the whole frame took.

@@ -19,7 +19,11 @@ pub spec fn Waits.waiting_in(self, whole: Frame) -> Int {
   whole.work.sum(each => if @has(each) { each.own } else { 0 })
 }
 
-pub spec fn Waits.busy_in(self, whole: Frame) -> Int {
+pub spec fn Waits.busy_in(self, whole: Frame) -> Micros {
+  // Every moment is either busy or waiting, and never both.
+  claim result + @waiting_in(whole) == whole.duration
+  claim if @is_empty() { result == whole.duration }
+
   whole.work.sum(each => if @has(each) { 0 } else { each.own })
 }
 
