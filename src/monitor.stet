@@ -91,6 +91,20 @@ spec fn Monitor.is_up_to_date(self) -> Bool {
   verdicts.are_all_judged(@whole_frames, @stutters, @threshold)
 }
 
+// Whatever waits they were given, two monitors that have the same whole frames find the same
+// stutters in each area, and each stutter loses as much time in both.
+pub proof fn waits_change_no_verdict(a: Monitor, b: Monitor, area: Text) {
+  require a.is_up_to_date() and b.is_up_to_date()
+  require identical(a.whole_frames, b.whole_frames) and a.threshold == b.threshold
+
+  spec in_a = verdicts.found_in(a.stutters, area)
+  spec in_b = verdicts.found_in(b.stutters, area)
+  claim a.unjudged_count == b.unjudged_count
+  claim in_a.size == in_b.size and every at, found in in_a {
+    identical(found.frame, in_b[at].frame) and found.excess() == in_b[at].excess()
+  }
+}
+
 spec fn has_never_run(name: Text, frames: [Frame]) -> Bool {
   every each in frames { not each.has_work_named(name) }
 }

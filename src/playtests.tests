@@ -257,3 +257,24 @@ test "the made-up playtests reach the hard cases" {
     "old hitches",
   ]
 }
+
+// All that naming waits has to leave alone.
+fn verdicts_of(watcher: Monitor) -> (List<(Bool, Bool)>, List<UnjudgedArea>, Int) {
+  bars = watcher.timeline.bars(watcher.timeline.frame_count, 1, none)
+  lost = watcher.causes.sum(cause => cause.lost.micros())
+  (bars.map(bar => (bar.cause is not none, bar.has_broken)), watcher.unjudged_areas(), lost)
+}
+
+test "naming waits changes no frame's verdict, nor the time lost" (seed: u64, choice: u8) {
+  var game = Game { rng: random.new(seed), has_vsync: true }
+  for _ in 0..3 { game.play_scene() }
+
+  waits = Waits.new(wait_choices[choice % wait_choices.size])
+  var named = Monitor.new(waits: waits), unnamed = Monitor.new()
+  for line in game.log.text.lines() {
+    named.add_line(line)
+    unnamed.add_line(line)
+  }
+
+  expect verdicts_of(named) == verdicts_of(unnamed)
+}

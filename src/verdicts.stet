@@ -77,7 +77,7 @@ pub spec fn unjudged_count(frames: [Frame]) -> Int {
   frames.count(each => seen_in(frames, each.heading.area).size < 30)
 }
 
-spec fn found_in(stutters: [Stutter], area: Text) -> [Stutter] {
+pub spec fn found_in(stutters: [Stutter], area: Text) -> [Stutter] {
   stutters.filter(found => found.frame.heading.area == area)
 }
 
