@@ -60,17 +60,17 @@ def watching(log, *options):
         log.unlink()
 
 
-def check(name, pieces, expected):
+def check(name, pieces, expected, waits=()):
     log = Path(f"{name}.log")
     with log.open("w") as file:
         file.writelines(pieces)
         file.write(frame(["Done"], 1, area="THE-END"))
 
     started = time.monotonic()
-    with watching(log, "--reports", name) as keyboard:
+    with watching(log, "--reports", name, *(f"--wait={wait}" for wait in waits)) as keyboard:
         wait_for(keyboard, b"THE-END")
         read = time.monotonic()
-        os.write(keyboard, b"\x1b[Ds")  # ← chooses the stutter that has just appeared.
+        os.write(keyboard, b"w\x1b[Ds")  # ← chooses the stutter that has just appeared.
         wait_for(keyboard, b"Saved")
         print(f"{name}: read in {read - started:.2f} s, saved in {time.monotonic() - read:.2f} s")
 
@@ -83,10 +83,16 @@ hitches = 100 * int(sys.argv[1] if len(sys.argv) > 1 else 1)
 jobs = [f"Job {number}" for number in range(100)]
 three_seconds = frame(jobs, 16000) * 179 + frame(jobs, 50000)
 check("long", [three_seconds] * hitches, f"{hitches:,} stutters in camp")
+check("long-waits", [three_seconds] * hitches, "Job 99 (wait) ◀", ["Job 99", "Typo"])
 
 jobs = [f"Job {number}" for number in range(20000)]
 for name, nested in [("wide", False), ("deep", True)]:
-    check(name, [frame(jobs, 16000, nested)] * 120 + [frame(jobs, 50000, nested)], "Job 19999 ◀")
+    frames = [frame(jobs, 16000, nested)] * 120 + [frame(jobs, 50000, nested)]
+    check(name, frames, "Job 19999 ◀")
+
+    # A thousand of these names are in the log, and a thousand aren't.
+    waits = [f"Job {number}" for number in range(19000, 21000)]
+    check(f"{name}-waits", frames, "Job 19999 (wait) ◀", waits)
 
 calm = frame(["Render"], 16000) * 2
 check("causes", (calm + frame([job], 50000 + at) for at, job in enumerate(jobs)), "Job 19999 ◀")
