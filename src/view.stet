@@ -318,7 +318,9 @@ fn tree_cell(found: Stutter, row: tree.Row, column: tree.Column) {
 fn marked_name(name: Str, marks: Str, style: Style) {
   if marks.is_empty() { return ui.label(name, style: style) }
 
-  ui.with_size(height: :fixed(1), (columns, _) => {
-    ui.label(fit_between("", name, marks, columns), style: style)
-  })
+  ui.with_size(height: :fixed(1), (columns, _) => ui.row(() => {
+    room = max(columns - tui.display_width(marks), 0)
+    ui.label(name, style: style, width: :at_most(room))
+    ui.label(marks, style: style)
+  }))
 }

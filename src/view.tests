@@ -140,6 +140,12 @@ test "a long name doesn't push out the mark of blame" {
   expect screen.press("").contains("… ◀ 1 30.0 30.0")
 }
 
+test "the mark of blame stays when there's no room for any of the name" {
+  var screen = Screen.new(47)
+  screen.stutter("Load", 30)
+  expect screen.press("").contains("│ ◀ 1 30.0 30.0")
+}
+
 test "only names are ever cut short" (digits: u8, name_size: u8, depth: u8, spare_columns: u8) {
   var screen = Screen.new(80 + Int(spare_columns) % 60)
   screen.stutter("Save", 10)
