@@ -25,10 +25,10 @@
 - For the remark, work ran in a frame if it started there, even if it took no time of its own. The remark's numbers are as they were when the stutter was judged.
 - A tie for blame goes to the work that took longer, and then to the one that ran first. That holds even if nothing grew, as when jobs that take turns all run in one frame.
 - Time that no named work covers is the own time of `(frame)`, which can be blamed like any other.
-- A wait is work, at any depth, with exactly a name given by `--wait`. The frame itself never is. Spaces around a name are dropped, a repeated name counts once, and an empty one is refused.
-- A frame's waiting time is the sum of its waits' own times, and the rest is its busy time. An area's usual busy time is the median over the same frames as its usual frame time, stutters included.
-- A stutter's waits are excused when its busy time is more than the usual frame time, its waiting time is no more than that, and something that isn't a wait, such as `(frame)`, grew in its own time. Otherwise they compete like any work.
-- With waits named, a stutter's busy, usual busy and waiting times are given as they were when it was judged. That line ends ", excused" just when the waits are excused and took some time.
+- Spaces around a wait's name are dropped, a repeated name counts once, and an empty one is refused.
+- An area's usual busy time is the median over the same frames as its usual frame time, stutters included.
+- The frame itself is never a wait, whatever is named, so growth in its own time can excuse one.
+- With waits named, a stutter's busy, usual busy and waiting times are given as they were when it was judged. That line ends ", excused" just when the waits are excused and took some time. A report also lists the names given.
 - In the tree, the branch that holds the blamed work comes first, even if an excused wait grew more.
 - A name that's too long is cut short before its "(wait)" is. With waits named, so is the area in the graph's title, to leave room for the rest.
 - A busy bar is the greatest busy time among its whole frames, on the scale of the frame times. Like the zoom keys, `w` does nothing while the graph is hidden. With no waits named, it only says to name one.
