@@ -1,7 +1,7 @@
 # Notes
 
 ## Open questions
-- Should a wait that only holds the blamed work be marked in a cause's path? For now only the last name is, as in "Render > Jobs (wait)" but "Render > Jobs > Paths", so the mark always means that the cause is a wait. The tree marks every wait.
+- How should `l` show a latest stutter that isn't among its cause's ten worst? For now it's an extra example after them, titled "11/11", however many that weren't kept are longer. It can't take the place of one of the ten, by rule 5.
 
 ## Rules that always hold
 1. Time spent in a child task is never also charged as its parent's own time, and none of a frame's time goes missing.
@@ -15,6 +15,8 @@
 9. Every frame that's counted is exactly one of broken, judged and unjudged.
 10. Naming waits never changes which frames are stutters, broken or unjudged, or the total time lost.
 11. Every moment of a whole frame is either busy or waiting, never both, however waits and work are nested.
+12. Whenever there's a stutter, `l` shows the one with the highest frame number, with its numbers as they were when it was judged.
+13. Pressing `l` changes no count, lost time or beat.
 
 ## Other rules
 - An area's usual frame time is the median of its last 120 whole frames. Those that aren't stutters are its ordinary frames.
@@ -29,6 +31,7 @@
 - An area's usual busy time is the median over the same frames as its usual frame time, stutters included.
 - The frame itself is never a wait, whatever is named, so growth in its own time can excuse one.
 - With waits named, a stutter's busy, usual busy and waiting times are given as they were when it was judged. That line ends ", excused" just when the waits are excused and took some time. A report also lists the names given.
+- In a cause's path, only the last name is marked "(wait)", as in "Render > Jobs (wait)" but "Render > Jobs > Paths". The tree marks every wait.
 - In the tree, the branch that holds the blamed work comes first, even if an excused wait grew more.
 - A name that's too long is cut short before its "(wait)" is. With waits named, so is the area in the graph's title, to leave room for the rest.
 - A busy bar is the greatest busy time among its whole frames, on the scale of the frame times. Like the zoom keys, `w` does nothing while the graph is hidden. With no waits named, it only says to name one.
@@ -47,4 +50,5 @@
 - The graph remembers 65,536 frames. A bar over about six times the usual frame time is cut off with ▲.
 - Until the user chooses a stutter, the screen follows the worst one of the costliest cause. Within half a second of that changing, `s` only chooses the new stutter, and a second `s` saves it.
 - A stutter that the user has chosen stays on the screen until they choose again. If ten worse ones arrive, it's titled "Outranked".
+- An eleventh example that `l` added stays last, whatever arrives, and ← and → step off it and back. It goes when another cause is chosen, `l` finds a newer stutter, or Esc goes back to the costliest cause.
 - If a report's name is taken, it gets a suffix, as in frame-41-2.txt.
