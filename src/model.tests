@@ -65,6 +65,8 @@ pub fn stutters(playtest: [Played], percent: Int, extra: Int, waits: [Text]) -> 
   found
 }
 
+pub fn latest_of(all: [Example]) -> Example? { all.sorted_by(each => each.number).last() }
+
 pub data Waiting { area: Text, count: Int, longest: Int, longest_number: Int }
 
 // Returns the areas whose frames haven't been judged, in the order in which they're listed.

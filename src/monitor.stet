@@ -29,8 +29,12 @@ spec fn UnjudgedArea.sums_up(self, seen: [Frame]) -> Bool {
     }
 }
 
+// The stutter with the highest frame number. It may be too mild for its cause to keep.
+pub data Latest { cause: CauseId, found: Stutter }
+
 pub type Monitor {
   pub readonly causes: List<Cause> = [],
+  pub readonly latest_stutter: Latest? = none,
   pub readonly timeline: Timeline = Timeline.new(),
   pub readonly broken_count: Size = 0,
   pub readonly unjudged_count: Size = 0,
@@ -343,5 +347,10 @@ fn Monitor.add_stutter(edit self, take found: Stutter) {
   @stutters = proof_only(@stutters + [found])
   id = @cause_ids.get_or_insert(found.blamed_path(), @causes.size)
   @timeline.mark_stutter(found.number(), id)
+
+  // An area's first frames are judged late, so the last to be found needn't be the latest.
+  is_late = @latest_stutter is some(latest) and latest.found.number() > found.number()
+  if not is_late { @latest_stutter = Latest { cause: id, found } }
+
   if id == @causes.size { @causes.push(Cause.new(found)) } else { @causes[id].add(found) }
 }

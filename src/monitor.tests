@@ -102,3 +102,15 @@ test "a hitch that begins in an area that's still being learned keeps its beat" 
 
   expect watch(log).causes[0].rhythm.beat() == 1_000_000
 }
+
+test "the latest stutter has the highest frame number, whichever is judged last" {
+  var log = Playtest {}
+  log.draw(1, [("Load", 200)], "cave")
+  log.draw(1, [("Save", 50)], "camp")
+  expect watch(log).latest_stutter is none
+
+  for area in each(["cave", "camp"], ["camp", "cave"]) { log.draw(29, [("AI", 10)], area) }
+  monitor = watch(log)
+  latest = monitor.latest_stutter else panic("there are two stutters")
+  expect latest.found.number() == 2 and monitor.causes[latest.cause].path == ["Save"]
+}

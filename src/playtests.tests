@@ -175,6 +175,12 @@ fn check_playtest(
   for id, cause in found { expect cause == expected[id] }
   expect watcher.stutter_count() == stutters.size
 
+  latest = watcher.latest_stutter.map(each => {
+    (found[each.cause].path, example_of(watcher.causes[each.cause], each.found))
+  })
+
+  expect latest == model.latest_of(stutters).map(each => (each.blamed, each))
+
   broken = game.played.filter(each => not each.is_whole).map(each => each.number)
   expect watcher.broken_count == broken.size
   expect watcher.latest_broken.map(each => Int(each.number)) == broken.last_items(100).reversed()
