@@ -44,6 +44,7 @@ An area's frames are judged once it has 30 whole ones, including those first 30.
 |-|-|
 | ↑ ↓ | Choose a cause, or after Tab, a row of the tree |
 | ← → | Step through the cause's worst stutters |
+| l | Jump to the latest stutter, which is the one with the highest frame number, in any cause or area |
 | Enter | Give the tree the whole screen, or undo that |
 | Esc | Go back to showing the costliest cause |
 | s | Save this stutter for a bug report, as stutters/frame-N.txt. If it has only just appeared, press again |

@@ -96,6 +96,11 @@ pub fn App.choose_shown(edit self) { @choice = @shown() }
 
 pub fn App.choose_cause(edit self, cause: CauseId) { @choice = @example_of(cause, 0) }
 
+pub fn App.choose_latest(edit self) {
+  latest = @monitor.latest_stutter else return
+  @choice = Choice { cause: latest.cause, example: latest.found }
+}
+
 pub fn App.choose_tree_row(edit self, row: Size) {
   @choice = @shown().map(shown => Choice { ..shown, tree_row: row })
 }

@@ -9,6 +9,7 @@ import ./wording
 const keys = [
   ("↑ ↓", "Choose a cause, or a row of the tree"),
   ("← →", "Step through the cause's worst stutters"),
+  ("l", "Jump to the latest stutter"),
   ("Tab", "Move between the causes and the tree"),
   ("Enter", "Give the tree the whole screen, or undo that"),
   ("Esc", "Go back to showing the costliest cause"),

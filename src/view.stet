@@ -196,6 +196,7 @@ fn stutter_browser(edit state: App) {
 
   if ui.is_pressed(:left) { state.step_example(-1) }
   if ui.is_pressed(:right, help: "next example") { state.step_example(1) }
+  if ui.is_pressed(:char('l')) { state.choose_latest() }
   if ui.is_pressed(:enter, help: "tree") { state.toggle_tree() }
   if ui.is_pressed(:escape) { state.go_back() }
   if ui.is_pressed(:char('s'), help: "save") { state.notice = save(edit state, shown) }

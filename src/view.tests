@@ -563,3 +563,102 @@ test "the warning shows as many names as fit, and at least a part of the first" 
   expect name_warning(names, 40) == `No work named "Wait for vsync", "a", "b"`
   expect name_warning(names, 39) == `No work named "Wait for vs…" and 2 more`
 }
+
+// Adds `count` frames of 16 ms. In the last of them, `culprit` takes another `ms`.
+fn Screen.play(edit self, count: Int, culprit: Str, ms: Int, area: Str = "camp") {
+  @log.draw(count - 1, [("Render", 16)], area)
+  @log.draw(1, [("Render", 16), (culprit, ms)], area)
+}
+
+// Of 200 frames, Paths stutters in frames 50 and 100, and Save in 120 and 150.
+fn Screen.with_two_causes(waits: [Text] = []) -> Screen {
+  var screen = Screen.with_empty_log(waits: waits)
+  screen.play(50, "Paths", 40)
+  screen.play(50, "Paths", 20)
+  screen.play(20, "Save", 30)
+  screen.play(30, "Save", 10)
+  screen.log.draw(50, [("Render", 16)])
+  screen
+}
+
+test "l shows the latest stutter among its cause's examples, and changes no totals" {
+  var screen = Screen.with_two_causes()
+  for (keys, cause, title) in [
+    ("", "A Paths", "1/2 · Frame 50 "),
+    ("l", "B Save", "2/2 · Frame 150 in camp took 26.0 ms, usually 16.0 ms"),
+    (left, "B Save", "1/2 · Frame 120 "),
+    (escape, "A Paths", "1/2 · Frame 50 "),
+  ] {
+    text = screen.press(keys)
+    expect text.contains(title) and ui.highlighted_text(screen.render()).contains(cause)
+    expect text.contains("Paths 2 56.0 ms 60.0 ms -") and text.contains("Save 2 46.0 ms 40.0 ms -")
+  }
+}
+
+test "what l chose stays when a newer stutter arrives, and one s saves it" {
+  var screen = Screen.with_two_causes()
+  _ = screen.press("l")
+  screen.play(1, "Paths", 30)
+  expect screen.press("").contains("2/2 · Frame 150 ")
+  expect screen.press("s").contains("Saved bugs/frame-150.txt")
+  expect io.read_text("bugs/frame-150.txt").starts_with("Frame 150 in camp took 26.0 ms")
+  expect screen.press("l").contains("2/3 · Frame 201 ")
+  expect ui.highlighted_text(screen.render()).contains("A Paths")
+  expect screen.press(right).contains("3/3 · Frame 100 ")
+}
+
+test "l does nothing until there's a stutter, and then goes by frame number" {
+  var screen = Screen.with_empty_log()
+  screen.play(5, "Load", 50, "cave")
+  screen.log.draw(5, [("Render", 16)], "cave")
+  before = screen.press("")
+  expect screen.press("l") == before
+
+  screen.play(50, "Paths", 20)
+  screen.log.draw(40, [("Render", 16)])
+  screen.log.draw(20, [("Render", 16)], "cave")
+  expect screen.press("").contains("Frame 5 in cave")
+  expect screen.press("l").contains("Frame 60 in camp")
+}
+
+test "l ignores the log's times, and broken frames" {
+  var screen = Screen.with_two_causes()
+  screen.log.now = 0
+  screen.play(10, "Paths", 25)
+  screen.play(5, "Paths", 90)
+  screen.log.text = screen.log.text.trim_suffix("drawn\n") + "junk\n"
+  screen.log.log("drawn")
+  screen.log.draw(5, [("Render", 16)])
+  text = screen.press("l")
+  expect text.contains("220 frames 5 stutters 1 broken") and text.contains("2/3 · Frame 210 ")
+}
+
+test "l works while the tree has the whole screen, and puts its cursor on the blame" {
+  var screen = Screen.with_two_causes(["Save"])
+  text = screen.press("\r" + each("", up, "l" + up) + "l")
+  expect text.contains("2/2 · Frame 150 ") and not text.contains("per bar")
+  expect text.contains("Busy 16.0 ms, usually 16.0 ms. Waited 10.0 ms │")
+  expect ui.highlighted_text(screen.render()).contains("Save (wait) ◀")
+}
+
+test "l leaves the focus where it is" {
+  var on_causes = Screen.with_two_causes(), on_tree = Screen.with_two_causes()
+  expect on_causes.press("l" + up).contains("Frame 50 ")
+  expect on_tree.press("\tl" + up).contains("Frame 150 ")
+  expect ui.highlighted_text(on_tree.render()).contains("(frame)")
+}
+
+test "l leaves the graph alone" {
+  var screen = Screen.with_two_causes(["Save"])
+  _ = screen.press("+w")
+  before = screen.render().text()
+  expect screen.press("l").contains("8 frames per bar · busy")
+  expect graph_in(screen.render().text()) == graph_in(before)
+}
+
+test "? lists l, which does nothing while a list is open" {
+  var screen = Screen.with_two_causes()
+  key = each("?", "b")
+  expect screen.press(key + "l").contains("l Jump to the latest stutter") == (key == "?")
+  expect screen.press(escape).contains("1/2 · Frame 50 ")
+}
