@@ -34,6 +34,8 @@ A terminal monitor for playtests. It follows a game's log of nested work, graphs
 
 Each bar is the longest of its frames. Below it, a letter is a stutter's cause and × is a broken frame. *Lost* adds up how much longer than usual a cause's stutters took. In the tree, times are in milliseconds, *Own* leaves out children, and ◀ marks the blame.
 
+`l` chooses the latest stutter, so it stays on the screen when a newer one arrives. If it isn't among its cause's ten worst, it comes after them, as "11/11".
+
 If the blamed work ran in at least one of the ordinary frames, and in no more than half, its usual cost is 0 and it may not have grown at all. The screen and the report then add a remark, as in "Runs in 19 of 59 ordinary frames, at 6.0 ms", with its median own time in just those frames.
 
 *Beat* is the time from one hitch to the next. Two of a cause's stutters whose frame numbers differ by 3 or less are in one hitch, whatever lies between them, and a chain of them is one hitch too. So a cause that never pauses for longer is one long hitch, with no beat. Counts, lost time and examples go by stutters.

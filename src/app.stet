@@ -12,8 +12,14 @@ pub const time_to_react = 500ms
 // How reading the log is going.
 pub type Status = catching_up | following | waiting | failing(reason: Text)
 
-// Without a `tree_row`, the cursor is on the work that's blamed.
-pub data Choice { cause: CauseId, example: Stutter, tree_row: Size? = none }
+pub data Choice {
+  cause: CauseId,
+  example: Stutter,
+  tree_row: Size? = none,  // Without one, the cursor is on the work that's blamed.
+
+  // A stutter that the user jumped to, if it isn't among the cause's worst. It comes after them.
+  extra: Stutter? = none,
+}
 
 // The answer to the latest key.
 pub type Notice = saved(path: Text) | not_saved(reason: Text) | no_waits
@@ -86,9 +92,15 @@ fn App.example_of(self, cause: CauseId, rank: Int) -> Choice? {
   Choice { cause, example: try @monitor.causes[cause].worst.examples.get(rank) }
 }
 
-// The position of a stutter among its cause's worst, or none if worse ones have pushed it out.
+pub fn App.example_count(self, shown: Choice) -> Int {
+  @monitor.causes[shown.cause].worst.examples.size + Int(shown.extra is not none)
+}
+
+// The position of a stutter among its cause's examples, or none if worse ones have pushed it out.
 pub fn App.rank_of(self, shown: Choice) -> Int? {
   examples = @monitor.causes[shown.cause].worst.examples
+  if shown.extra?.number() == shown.example.number() { return examples.size }
+
   examples.find_where(kept => kept.number() == shown.example.number())
 }
 
@@ -98,7 +110,9 @@ pub fn App.choose_cause(edit self, cause: CauseId) { @choice = @example_of(cause
 
 pub fn App.choose_latest(edit self) {
   latest = @monitor.latest_stutter else return
-  @choice = Choice { cause: latest.cause, example: latest.found }
+  var chosen = Choice { cause: latest.cause, example: latest.found }
+  if @rank_of(chosen) is none { chosen.extra = latest.found }
+  @choice = chosen
 }
 
 pub fn App.choose_tree_row(edit self, row: Size) {
@@ -118,6 +132,10 @@ pub fn App.go_back(edit self) {
 // Moves to a milder example, or to a worse one if `step` is negative. At either end it stays put.
 pub fn App.step_example(edit self, step: Int) {
   shown = @shown() else return
-  rank = @rank_of(shown) else @monitor.causes[shown.cause].worst.examples.size
-  @choice = @example_of(shown.cause, rank + step) else shown
+  worst = @monitor.causes[shown.cause].worst.examples
+
+  // One that has been pushed out lies between the last of the worst and any extra one.
+  from = @rank_of(shown) else if step < 0 { worst.size } else { worst.size - 1 }
+  next: Stutter? = if from + step == worst.size { shown.extra } else { worst.get(from + step) }
+  @choice = if next is some(example) { Choice { ..shown, example, tree_row: none } } else { shown }
 }

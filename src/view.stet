@@ -278,8 +278,8 @@ fn fit_path(names: [Text], columns: Size) -> Text {
 }
 
 fn example_panel(edit state: App, shown: Choice) {
-  kept = state.monitor.causes[shown.cause].worst.examples.size
-  place = if state.rank_of(shown) is some(rank) { "{rank + 1}/{kept}" } else { "Outranked" }
+  count = state.example_count(shown)
+  place = if state.rank_of(shown) is some(rank) { "{rank + 1}/{count}" } else { "Outranked" }
   ui.panel("{place} · {wording.summary(shown.example)}", () => {
     if wording.busy_and_waited(shown.example) is some(times) { ui.text(times) }
     if wording.remark(shown.example) is some(remark) { ui.text(remark, style: warning) }

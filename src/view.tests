@@ -662,3 +662,44 @@ test "? lists l, which does nothing while a list is open" {
   expect screen.press(key + "l").contains("l Jump to the latest stutter") == (key == "?")
   expect screen.press(escape).contains("1/2 · Frame 50 ")
 }
+
+// Load stutters by 40 ms in every tenth frame from 51 to 141, and by `last_ms` in frame 151.
+fn Screen.with_eleven_loads(last_ms: Int = 20) -> Screen {
+  var screen = Screen.new()
+  screen.stutter("Save", 20)
+  for _ in 0..10 { screen.stutter("Load", 40) }
+  screen.stutter("Load", last_ms)
+  screen
+}
+
+test "a latest stutter that isn't among the ten worst comes after them, and displaces none" {
+  var screen = Screen.with_eleven_loads(each(20, 40))
+  expect screen.press("").contains("1/10 · Frame 51 ")
+  expect screen.press("l").contains("11/11 · Frame 151 ")
+  for rank in reverse 0..10 {
+    expect screen.press(left).contains(" {rank + 1}/11 · Frame {51 + 10 * rank} ")
+  }
+
+  expect screen.press(right.repeat(12)).contains("11/11 · Frame 151 ")
+  expect screen.press("s").contains("Saved bugs/frame-151.txt")
+  expect screen.press(each(escape, down + up)).contains("1/10 · Frame 51 ")
+}
+
+test "the extra example stays last when a worse stutter arrives, until l finds that one" {
+  (key, title) = each((left, "10/11 · Frame 131 "), (right, "11/11 · Frame 151 "))
+  var screen = Screen.with_eleven_loads()
+  expect screen.press("l" + left).contains("10/11 · Frame 141 ")
+  screen.stutter("Load", 90)
+  expect screen.press("").contains("Outranked · Frame 141 ")
+  expect screen.press(key).contains(title)
+  expect screen.press("l").contains("1/10 · Frame 161 ")
+}
+
+test "the latest stutter keeps the numbers that it was judged by" {
+  var screen = Screen.with_eleven_loads()
+  screen.log.draw(200, [("Render", 3), ("Load", 2)])
+  text = screen.press("l")
+  expect text.contains("Now in camp, usually 5.0 ms")
+  expect text.contains("Frame 151 in camp took 30.0 ms, usually 10.0 ms")
+  expect text.contains("Load ◀ 1 20.0 20.0 0.0 +20.0")
+}
