@@ -1,5 +1,6 @@
 // Compares the whole monitor with the plain model, on logs of made-up playtests.
 import random
+import ./app { App }
 import ./baseline { Threshold }
 import ./cause { Cause }
 import ./model { Cost, Example, Finding, Played, Waiting }
@@ -283,4 +284,53 @@ test "naming waits changes no frame's verdict, nor the time lost" (seed: u64, ch
   }
 
   expect verdicts_of(named) == verdicts_of(unnamed)
+}
+
+// Jumps to the latest stutter after each scene. Returns which of the hard cases that met.
+fn check_jumps(seed: u64) -> Set<Text> {
+  var game = Game { rng: random.new(seed), has_vsync: false }
+  var state = App.new("game.log", "bugs", Monitor.new()), reached = Set<Text>()
+  for _ in 0..3 {
+    game.play_scene()
+    state.read_log((edit watcher) => {
+      game.log.send_to(edit watcher)
+      :following
+    })
+
+    state.choose_latest()
+    stutters = model.stutters(game.played, 50, 4000, [])
+    findings = model.findings(stutters)
+    expect findings_of(state.monitor) == findings
+    expect (state.shown() is none) == stutters.is_empty()
+
+    latest = model.latest_of(stutters) else continue
+    cause = findings.first_where(each => each.path == latest.blamed) else panic("it has a cause")
+    expect_steps_back(edit state, cause.worst, latest)
+    if stutters.last() != latest { reached.add("judged out of order") }
+    reached.add(if cause.worst.has(latest) { "among the worst" } else { "too mild to keep" })
+  }
+
+  reached
+}
+
+// Expects `latest` to be shown, and each of the worse examples to come before it.
+fn expect_steps_back(edit state: App, take examples: List<Example>, latest: Example) {
+  examples.push_unique(latest)
+  place = examples.find(latest) else panic("it was just added")
+  for rank in reverse 0..=place {
+    shown = state.shown() else panic("there's a stutter")
+    expect example_of(state.monitor.causes[shown.cause], shown.example) == examples[rank]
+    expect state.rank_of(shown) == rank and state.example_count(shown) == examples.size
+    state.step_example(-1)
+  }
+}
+
+test "a jump shows the model's latest stutter, in its place among the worst" (seed: u64) {
+  _ = check_jumps(seed)
+}
+
+test "the jumps reach the hard cases" {
+  var reached = Set<Text>()
+  for seed in 0..8 { reached.add_all(check_jumps(u64(seed))) }
+  expect reached.keys().sorted() == ["among the worst", "judged out of order", "too mild to keep"]
 }

@@ -60,7 +60,10 @@ def watching(log, *options):
         log.unlink()
 
 
-def check(name, pieces, expected, waits=()):
+LEFT = b"\x1b[D"  # This chooses the stutter that has just appeared.
+
+
+def check(name, pieces, expected, waits=(), choose=LEFT):
     log = Path(f"{name}.log")
     with log.open("w") as file:
         file.writelines(pieces)
@@ -70,7 +73,7 @@ def check(name, pieces, expected, waits=()):
     with watching(log, "--reports", name, *(f"--wait={wait}" for wait in waits)) as keyboard:
         wait_for(keyboard, b"THE-END")
         read = time.monotonic()
-        os.write(keyboard, b"w\x1b[Ds")  # ← chooses the stutter that has just appeared.
+        os.write(keyboard, b"w" + choose + b"s")
         wait_for(keyboard, b"Saved")
         print(f"{name}: read in {read - started:.2f} s, saved in {time.monotonic() - read:.2f} s")
 
@@ -84,11 +87,13 @@ jobs = [f"Job {number}" for number in range(100)]
 three_seconds = frame(jobs, 16000) * 179 + frame(jobs, 50000)
 check("long", [three_seconds] * hitches, f"{hitches:,} stutters in camp")
 check("long-waits", [three_seconds] * hitches, "Job 99 (wait) ◀", ["Job 99", "Typo"])
+check("long-latest", [three_seconds] * hitches, f"Frame {180 * hitches} in camp", choose=b"l")
 
 jobs = [f"Job {number}" for number in range(20000)]
 for name, nested in [("wide", False), ("deep", True)]:
     frames = [frame(jobs, 16000, nested)] * 120 + [frame(jobs, 50000, nested)]
     check(name, frames, "Job 19999 ◀")
+    check(f"{name}-latest", frames + frames[-1:] * 10, "Frame 131 in camp", choose=b"l")
 
     # A thousand of these names are in the log, and a thousand aren't.
     waits = [f"Job {number}" for number in range(19000, 21000)]
