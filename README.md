@@ -105,6 +105,7 @@ An area is never forgotten, and keeps its last 120 whole frames. That takes abou
 - A stutter's usual busy time is the median busy time of all the frames that it was judged against, slow or not.
 - A stutter has the numbers for a remark just when the blamed work ran in at least one of the frames that give its usual costs, and in no more than half. They're how many it ran in, and its median own time in them.
 - Each stutter is counted once, under the one cause that has the path of the work that's blamed. A cause's count and lost time cover just its own stutters. Its examples are among those, and it drops one only when it has ten others that are at least as long.
+- Whenever there's a stutter, jumping to the latest chooses one that was found, just as it was judged, along with its cause. No stutter in any area has a higher frame number. The jump changes nothing else, so no count, lost time or beat, and with no stutter it does nothing. That `l` makes the jump, the stutter's place among the examples, and what the screen then shows are only tested.
 - A cause's hitches are just the chains of its stutters that are up to 3 frames apart, in whatever order they're judged. Each begins when its first frame does.
 - A beat is reported only if at least four of the gaps between the last 32 hitches, and three quarters of them all, are within a tenth of a beat of one, two or three beats. That a beat is found when there is one is only tested.
 - The names to warn of are none before 30 whole frames, and then just those that have run in no whole frame. What the screen shows of them, and that they're in the order given, are only tested.
@@ -112,8 +113,8 @@ An area is never forgotten, and keeps its last 120 whole frames. That takes abou
 - Nothing in the program overwrites a file, and saving succeeds only if the report was written. That it's the stutter on the screen is only tested.
 
 ## What's only tested
-Apart from what's kept of a line, the proofs begin once it has been parsed, and end at the monitor's findings. Reading the options, following the file, parsing lines, breaking ties, a cause's list of areas, the list of broken frames, the graph, the screen and a report's wording are only tested.
+Apart from what's kept of a line, the proofs begin once it has been parsed, and end at the monitor's findings and the choice of the latest stutter. Reading the options, following the file, parsing lines, breaking ties, a cause's list of areas, the list of broken frames, the graph, the screen and a report's wording are only tested.
 
-The whole monitor is also compared with a plain model, on generated logs that mix areas, frames that are judged late, hitches of several frames, waits, and damage. They have to agree on the causes, worst examples, remarks, busy times, excuses, beats, broken and unjudged frames, and each frame's bar in the graph.
+The whole monitor is also compared with a plain model, on generated logs that mix areas, frames that are judged late, hitches of several frames, waits, and damage. They have to agree on the causes, worst examples, the latest stutter and its place among them, remarks, busy times, excuses, beats, broken and unjudged frames, and each frame's bar in the graph.
 
 Indexes and arithmetic that aren't proved safe are checked at run time.

@@ -109,6 +109,19 @@ pub fn App.choose_shown(edit self) { @choice = @shown() }
 pub fn App.choose_cause(edit self, cause: CauseId) { @choice = @example_of(cause, 0) }
 
 pub fn App.choose_latest(edit self) {
+  // Nothing changes but the choice, so neither does any count, lost time or beat.
+  claim identical(self, App { ..old self, choice: @choice })
+  claim if @monitor.latest_stutter is some(latest) {
+    @shown() is some(shown)
+      and identical(shown.example, latest.found)
+      and shown.cause == latest.cause
+      and shown.tree_row is none
+      and @rank_of(shown) is not none
+      and not @has_just_changed()
+  } else {
+    identical(@choice, old @choice)
+  }
+
   latest = @monitor.latest_stutter else return
   var chosen = Choice { cause: latest.cause, example: latest.found }
   if @rank_of(chosen) is none { chosen.extra = latest.found }

@@ -32,6 +32,13 @@ spec fn UnjudgedArea.sums_up(self, seen: [Frame]) -> Bool {
 // The stutter with the highest frame number. It may be too mild for its cause to keep.
 pub data Latest { cause: CauseId, found: Stutter }
 
+spec fn Latest.is_latest_of(self, stutters: [Stutter], causes: [Cause]) -> Bool {
+  (any each in stutters { identical(each, @found) })
+    and (every each in stutters { each.frame.heading.number <= @found.frame.heading.number })
+    and causes.get(@cause) is some(blamed)
+    and @found.is_blamed_on(blamed.path)
+}
+
 pub type Monitor {
   pub readonly causes: List<Cause> = [],
   pub readonly latest_stutter: Latest? = none,
@@ -82,6 +89,11 @@ pub type Monitor {
   }
   claim @causes.sum(each => Int(each.count)) == @stutters.size
 
+  claim match @latest_stutter {
+    some(latest) => latest.is_latest_of(@stutters, @causes)
+    none => @stutters.is_empty()
+  }
+
   claim every method {
     @threshold == old @threshold and identical(@waits, old @waits)
   }
@@ -107,6 +119,23 @@ pub proof fn waits_change_no_verdict(a: Monitor, b: Monitor, area: Text) {
   claim in_a.size == in_b.size and every at, found in in_a {
     identical(found.frame, in_b[at].frame) and found.excess() == in_b[at].excess()
   }
+}
+
+// No frame after the latest stutter has been slow in an area that's judged, even if that area's
+// frames were judged first.
+pub proof fn no_later_frame_stuttered(watcher: Monitor, area: Text, at: Size) {
+  spec seen = seen_in(watcher.whole_frames, area)
+
+  require watcher.is_up_to_date() and verdicts.is_slow(seen, at, watcher.threshold)
+
+  claim watcher.latest_stutter is some(latest) and latest.found.number() >= seen[at].heading.number
+
+  verdicts.slow_frame_is_found(
+    verdicts.found_in(watcher.stutters, area),
+    seen,
+    at,
+    watcher.threshold,
+  )
 }
 
 spec fn has_never_run(name: Text, frames: [Frame]) -> Bool {

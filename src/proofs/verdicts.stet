@@ -81,6 +81,16 @@ pub proof fn all_stay_judged(
   }
 }
 
+pub proof fn slow_frame_is_found(found: [Stutter], seen: [Frame], at: Int, threshold: Threshold) {
+  require are_verdicts(found, seen, 0, seen.size, threshold) and is_slow(seen, at, threshold)
+
+  claim any each in found { identical(each.frame, seen[at]) }
+
+  spec slow = range_list(0, seen.size).filter(other => is_slow(seen, other, threshold))
+  prove range_list(0, seen.size)[at] == at
+  prove slow.has(at)
+}
+
 // A new frame changes the standing only of those in its own area.
 pub proof fn unjudged_count_moves(frames: [Frame], latest: Frame) {
   spec here = seen_in(frames, latest.heading.area).size
