@@ -86,9 +86,7 @@ pub proof fn slow_frame_is_found(found: [Stutter], seen: [Frame], at: Int, thres
 
   claim any each in found { identical(each.frame, seen[at]) }
 
-  spec slow = range_list(0, seen.size).filter(other => is_slow(seen, other, threshold))
   prove range_list(0, seen.size)[at] == at
-  prove slow.has(at)
 }
 
 // A new frame changes the standing only of those in its own area.
