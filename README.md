@@ -68,7 +68,7 @@ Most games wait for the display. When 5 ms of new work makes a frame miss a refr
 
 Work with exactly such a name, at any depth, is a wait, and is marked "(wait)". A frame's *waiting time* is the sum of its waits' own times, so it leaves out other work that runs inside them. The rest is its *busy time*. The graph's title then gives the usual busy time, and `w` graphs busy times on the same scale, so you can see an area running out of time before it stutters.
 
-A stutter's waits are *excused* when it was busy for longer than a usual frame, it waited for no longer than a usual frame, and something that isn't a wait grew. The blame then goes to the largest increase outside the waits. Otherwise they compete like any work, so a real stall in the driver is still blamed on its wait. The screen and the report add a line, as in "Busy 18.0 ms, usually 13.0 ms. Waited 14.0 ms, excused".
+A stutter's waits are *excused* when it was busy for longer than a usual frame, it waited for no longer than a usual frame, and something that isn't a wait grew. The blame then goes to the largest increase outside the waits. Otherwise they compete like any work, so a stall in the driver that's longer than a usual frame is still blamed on its wait, if nothing grew more. The screen and the report add a line, as in "Busy 18.0 ms, usually 13.0 ms. Waited 14.0 ms, excused".
 
 There's a limit to this. The log can't show why a frame whose work just fitted still missed its refresh, so its wait isn't excused, and may get the blame.
 
@@ -92,28 +92,47 @@ Zero bytes at the start of a line are skipped, so you can empty the log while th
 An area is never forgotten, and keeps its last 120 whole frames. That takes about 30 KB of memory for each piece of work in a frame, so with 100 of those an area costs about 3 MB, and 300 areas cost 1 GB.
 
 ## What's proved
-- Each moment of a frame is charged to the innermost running work and to nothing else, so the own times add up to exactly the frame's time. Merging repeated calls, and the totals that include children, are tested against a model.
+**A frame's time**
+- Each moment of a frame is charged to the innermost running work and to nothing else, so the own times add up to exactly the frame's time. Merging repeated calls, and the totals that include children, are only tested.
 - A whole frame's waiting time is the own time of its waits, and its busy time is the own time of everything else. The two add up to exactly the frame's time.
-- A stutter's waits are excused just when the three conditions above hold, and an excused wait is never blamed. Apart from those, no work's own time grew more than that of the work that's blamed. If any work's own time grew, work that didn't grow is never blamed.
-- Neither the frame itself nor work that you didn't name is ever excused. A wait that takes longer than a usual frame, and grew more than anything else, is always blamed.
-- The same whole frames give the same stutters, each losing the same time, and the same count of unjudged frames, whatever waits are named. Which frames are broken goes by the next rule alone.
-- A frame that has begun is marked broken just when it has an unmatched start or end, an unreadable line or a time that goes back, or when the next frame or log begins before it's drawn. Otherwise it comes out whole once it's drawn. A `drawn` between frames is a broken frame too. A broken frame changes no baseline or cause.
-- Once an area has 30 whole frames, each of them is judged exactly once. It's a stutter just when it's over the median by both the percentage and the extra time. That's the median of the area's last 120 whole frames as it arrives, or for the first 30, of those 30.
+
+**Broken and unjudged frames**
+- Every frame that's counted is exactly one of broken, judged and unjudged.
+- A frame that has begun is marked broken just when it has an unmatched start or end, an unreadable line or a time that goes back, or when the next frame or log begins before it's drawn. Otherwise it comes out whole once it's drawn. A `drawn` between frames is a broken frame too.
+- A broken frame changes no cause, and nothing about what's usual.
+- The areas in the list for `b` are just those that have unjudged frames, each with their count and a longest one. The list's order is only tested.
+
+**Which frames are stutters**
+- Once an area has 30 whole frames, each of them is judged exactly once. A frame is judged against the area's last 120 whole frames as it arrives, and the first 30 against each other. It's a stutter just when it's over their median by both the percentage and the extra time.
 - So in such an area, a frame that's that much slower than every other is always caught, and one that isn't that much slower than any other never is. At up to 240 frames a second, the defaults catch a frame that takes twice the usual time.
-- Every frame that's counted is exactly one of broken, judged and unjudged. Every area that has unjudged frames is in the monitor's list of them, with their count and a longest one, and no other area is. The list's order, and what the screen shows of it, are only tested.
-- A stutter's usual costs are the median own times of the work with the same path, counting 0 where it didn't run. They come from the frames that it was judged against, leaving out those that are slow enough to be stutters by the same median.
-- A stutter's usual busy time is the median busy time of all the frames that it was judged against, slow or not.
-- A stutter has the numbers for a remark just when the blamed work ran in at least one of the frames that give its usual costs, and in no more than half. They're how many it ran in, and its median own time in them.
-- Each stutter is counted once, under the one cause that has the path of the work that's blamed. A cause's count and lost time cover just its own stutters. Its examples are among those, and it drops one only when it has ten others that are at least as long.
-- Whenever there's a stutter, jumping to the latest chooses one that was found, just as it was judged, along with its cause. No stutter in any area has a higher frame number. The jump changes nothing else, so no count, lost time or beat, and with no stutter it does nothing. That `l` makes the jump, the stutter's place among the examples, and what the screen then shows are only tested.
+- Naming waits doesn't change which whole frames are stutters, how much time each loses, or how many are unjudged.
+
+**What's usual**
+- Of the frames that a stutter is judged against, the *ordinary* ones are those that aren't that much over their median. A piece of work's usual cost is its median own time in those, counting 0 where it didn't run. Work is matched by its whole path.
+- A stutter's usual busy time is the median busy time of all the frames that it's judged against, ordinary or not.
+- A stutter gets a remark just when the blamed work ran in at least one of the ordinary frames, and in no more than half. The remark's numbers are how many it ran in, and its median own time in them.
+
+**Blame**
+- A stutter's waits are excused just when the three conditions under [Waits](#waits) hold, and an excused wait is never blamed. Apart from excused waits, no work's own time grew more than that of the work that's blamed.
+- If any work's own time grew, work that didn't grow is never blamed.
+- Neither the frame itself nor work that you didn't name is ever excused. A wait that takes longer than a usual frame, and grew more than anything else, is always blamed.
+
+**Causes**
+- Each stutter is counted once, under the one cause that has the path of the work that's blamed. A cause's count and lost time cover just its own stutters.
+- A cause's examples are its own stutters, longest first. One is left out only when there are ten examples that are at least as long. That no stutter is listed twice is only tested.
 - A cause's hitches are just the chains of its stutters that are up to 3 frames apart, in whatever order they're judged. Each begins when its first frame does.
-- A beat is reported only if at least four of the gaps between the last 32 hitches, and three quarters of them all, are within a tenth of a beat of one, two or three beats. That a beat is found when there is one is only tested.
-- The names to warn of are none before 30 whole frames, and then just those that have run in no whole frame. What the screen shows of them, and that they're in the order given, are only tested.
-- What's kept of a line is just its first 65,537 bytes after any zeros, in whatever pieces it arrives. Finding where it ends, and that it's unreadable if it's that long, are only tested.
+- A beat is reported only if at least four of the gaps between the last 32 hitches, and three quarters of them all, are within a tenth of a beat of one, two or three beats. Here a gap is the difference between two times in the log, even if the game restarted between them. That a beat is found when there is one, and that it's the median gap and not a half or a third of that, are only tested.
+
+**The rest**
+- Whenever there's a stutter, jumping to the latest chooses the one with the highest frame number in any area, just as it was judged, along with its cause. The jump changes no count, lost time or beat, and with no stutter it does nothing. The stutter's place among the examples is only tested.
+- Once there are 30 whole frames, the names of waits to warn of are just those that have run in no whole frame. Before that there are none. Their order is only tested.
+- However long a line is, and in whatever pieces it arrives, the monitor keeps just its first 65,537 bytes after any leading zero bytes. Finding where it ends, and calling an overlong line unreadable, are only tested.
 - Nothing in the program overwrites a file, and saving succeeds only if the report was written. That it's the stutter on the screen is only tested.
 
 ## What's only tested
-Apart from what's kept of a line, the proofs begin once it has been parsed, and end at the monitor's findings and the choice of the latest stutter. Reading the options, following the file, parsing lines, breaking ties, a cause's list of areas, the list of broken frames, the graph, the screen and a report's wording are only tested.
+The proofs are about what the monitor finds, given the lines that reach it. Reading the options, following the file as it's emptied or replaced, and parsing lines are only tested. So are the keys, the graph, everything that the screen shows, and a report's wording.
+
+Within the monitor, these are only tested too: that all work with a name that you gave counts as a wait, breaking ties, a cause's list of areas, and the list of broken frames.
 
 The whole monitor is also compared with a plain model, on generated logs that mix areas, frames that are judged late, hitches of several frames, waits, and damage. They have to agree on the causes, worst examples, the latest stutter and its place among them, remarks, busy times, excuses, beats, broken and unjudged frames, and each frame's bar in the graph.
 
