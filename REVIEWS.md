@@ -27,3 +27,27 @@ Each of these follows the rules as they're written, but could mislead a user.
 - **Should a log that's replaced by a longer copy of itself be counted again?** That's how rsync usually updates a log from a test machine. Each copy adds all of its frames, stutters and lost time again, and the same stutter appears among the examples once for each copy, with no warning.
 - **Should the screen tell of time between frames, or of a frame that never ends?** Ten pauses of 500 ms between a `drawn` and the next `frame` leave "No stutters yet." So does a game that hangs for good inside a frame, and the work that it hung in isn't shown.
 - **Should a beat that's usually skipped be found?** Twelve hitches with gaps of 3, 6, 6, 3, 6, 6 s and so on have no beat, since the median gap is 6 s. Every gap is one or two beats of 3 s.
+
+## 2027-01-08, at d478652
+This is a second look at the same code, so the bugs and questions above still stand. I read the code, and drove the built program on a terminal. I tried:
+- 60 generated logs with recursion, repeated calls, three areas, waits, damage and Windows line endings, written in pieces. The counts, and the blame and tree in each saved report, agreed with a model that I wrote apart from the project's.
+- The mouse, the focus, screens down to 1×1, Ctrl-Z, a hangup, and a terminal that stops taking output.
+- Options before the log's name, a log's folder that's missing, moved, wiped or relinked, a report that can't be written, and three monitors that save 150 reports into one folder at once.
+- Names that begin or end with Unicode spaces, 40,000 unjudged areas, keys while catching up, and a log that's emptied 25 GB in (caught up in about 30 s).
+
+I found one bug, and no panic. The options and frames are as above, and the *first log* is the one in TICKET.md.
+
+### Bug
+**1. While the terminal is stalled, `s` can save a stutter that has never been on the screen.** It takes a stall of more than half a second, and a new worst stutter during it.
+- Input: the first log, so the screen shows frame 50. The terminal stops taking output, as a frozen window or connection does. I used `tcflow(fd, TCOOFF)` on its pty. Frame 201 arrives, and is ordinary. I press `s`. A second later frame 202 arrives, which also has 90 ms of Paths. Two seconds after that, the terminal takes output again.
+- Right answer: stutters/frame-50.txt, or "Not saved". Rule 6 says that what I save is the stutter on my screen, and NOTES.md says that within half a second of the screen changing, `s` only chooses.
+- What it did: "Saved stutters/frame-202.txt", in three runs of three, and no report of frame 50. Frame 202 wasn't even in the log when `s` was pressed. It also saves the unseen stutter if `s` comes two seconds after that arrives, still within the stall.
+- No `tcflow` is needed. With a game writing 60 frames a second, a terminal that just didn't read for 30 s gave the same result.
+
+### For the owner to decide
+Each of these could mislead a user, though no rule clearly forbids it.
+- **Should the defaults catch a missed refresh at 30 frames a second?** On a 60 Hz display that's 50 ms in place of 33.3, which is just on the 50% mark. With 40 of them in 3,600 frames, and up to 50 µs of jitter, 24 were stutters, and nothing told of the other 16. Against 33,333 µs, frames of 50,000 µs give 40 stutters, and frames of 49,999 give none. `--percent 40` is well clear of the mark.
+- **Should the screen tell of a log that it never read?** While the monitor was catching up on a long log, I replaced that twice, two seconds apart, as two restarts of the game would. It read the first and third logs, and said "following". The second one's 100 frames and its 900 ms freeze weren't counted anywhere.
+- **Should a frame that's cut in two count twice?** Emptying the log in the middle of frame 101, of 200, gives "201 frames" and "2 broken". From then on every frame number is one too high, so a stutter in frame 150 is shown as frame 151.
+- **Should Enter, pressed twice, give the focus back to the tree?** After Tab, Enter and Enter, ↓ chooses another cause, and not the next row. If the stutter was an eleventh example and a newer one has arrived, there's then no way back to it.
+- **Should README.md give the memory that examples take?** It gives only that of areas, which comes to 60 MB for one area with 2,000 jobs a frame. With 3,000 stutters among 300 of those jobs, the program took 1.2 GB.
