@@ -1,7 +1,7 @@
 # Notes
 
 ## Open questions
-- How should `l` show a latest stutter that isn't among its cause's ten worst? For now it's an extra example after them, titled "11/11", however many that weren't kept are longer. It can't take the place of one of the ten, by rule 5.
+None.
 
 ## Rules that always hold
 1. Time spent in a child task is never also charged as its parent's own time, and none of a frame's time goes missing.
