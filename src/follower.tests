@@ -252,3 +252,36 @@ test "once the log can be read again, every frame is read once" (steps: [(Change
     expect watcher.broken_count + watcher.stray_lines() == 0
   }
 }
+
+// What happens to a log in the middle of the game's writing.
+type Cut = emptied | emptied_in_place | moved_aside
+
+// The monitor has read the first `at` bytes of the log when it's cut.
+fn watch_across(cut: Cut, log: [u8], at: Size) -> Monitor {
+  var follower = Follower.new("game.log"), watcher = Monitor.new()
+  Fs.write_file("game.log", log[..at])
+  follower.catch_up(edit watcher)
+  if cut is :moved_aside { io.rename("game.log", "old.log") }
+
+  zeros = "\0".repeat(if cut is :emptied_in_place { at } else { 0 })
+  Fs.write_file("game.log", concat([zeros, log[at..]]))
+  follower.catch_up(edit watcher)
+  watcher
+}
+
+// How many frames, stutters and broken frames there are.
+fn counts(watcher: Monitor) -> (Int, Int, Int) {
+  (watcher.timeline.frame_count, watcher.stutter_count(), watcher.broken_count)
+}
+
+test "a cut in the time of a frame line breaks that frame, and makes up no freeze" {
+  var log = Playtest { now: 600_000_000 }
+  log.draw(100, [("Render", 16)])
+  at = log.text.size + "601".size
+  log.draw(100, [("Render", 16)])
+  watcher = watch_across(each(Cut.all), log.text, at)
+  expect counts(watcher) == (200, 0, 1) and watcher.latest_broken[0].number == 101
+
+  started_afterwards = watch(io.read_text("game.log"))
+  expect counts(started_afterwards) == (100, 0, 1)
+}
