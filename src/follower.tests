@@ -285,3 +285,23 @@ test "a cut in the time of a frame line breaks that frame, and makes up no freez
   started_afterwards = watch(io.read_text("game.log"))
   expect counts(started_afterwards) == (100, 0, 1)
 }
+
+// The game's clock is at least one second, and has up to 16 digits.
+data Uptime { zeros: u8, more: u32 }
+
+fn Uptime.micros(self) -> Int { 10.pow(6 + Int(@zeros) % 10) + @more }
+
+test "a cut at any byte harms only its own frame, and never lengthens it" (up: Uptime, cut: Cut) {
+  run_as_written()
+  var log = Playtest { now: up.micros() }
+  log.draw(1, [("AI", 16)])
+  log.log("frame camp")
+  log.text.add("# no work\n\n")
+  log.now += 16_000
+  log.log("drawn")
+  for at in 0..=log.text.size {
+    bars = watch_across(cut, log.text, at).timeline.bars(4, 1, none)
+    whole = bars.filter(bar => not bar.has_broken).map(bar => Int(bar.longest))
+    expect whole is [16_000] | [16_000, 16_000]
+  }
+}
