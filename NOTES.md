@@ -17,6 +17,7 @@ None.
 11. Every moment of a whole frame is either busy or waiting, never both, however waits and work are nested.
 12. Whenever there's a stutter, `l` shows the one with the highest frame number, with its numbers as they were when it was judged.
 13. Pressing `l` changes no count, lost time or beat.
+14. Once the game's clock has reached one second, emptying or rotating the log at any byte never makes a frame look longer than it was.
 
 ## Other rules
 - An area's usual frame time is the median of its last 120 whole frames. Those that aren't stutters are its ordinary frames.

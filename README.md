@@ -89,6 +89,8 @@ Each begins with the time, in whole microseconds. `frame` begins a frame and nam
 
 Zero bytes at the start of a line are skipped, so you can empty the log while the game keeps its place in it. After those, a line with more than 65,536 bytes before its newline is one unreadable line, even if it's a comment. Memory doesn't grow with the length of either.
 
+A log that was emptied or rotated may begin in the middle of a time, and can't show that digits were lost. So if its very first line, after any zero bytes, is a `frame` line, and that frame's next event comes a second or more later, the frame is marked broken. There's a limit to this. A real pause there is marked broken too, unless the log begins with a comment, and a cut in a time below one second can go unnoticed.
+
 An area is never forgotten, and keeps its last 120 whole frames. That takes about 30 KB of memory for each piece of work in a frame, so with 100 of those an area costs about 3 MB, and 300 areas cost 1 GB.
 
 ## What's proved
@@ -98,7 +100,8 @@ An area is never forgotten, and keeps its last 120 whole frames. That takes abou
 
 **Broken and unjudged frames**
 - Every frame that's counted is exactly one of broken, judged and unjudged.
-- A frame that has begun is marked broken just when it has an unmatched start or end, an unreadable line or a time that goes back, or when the next frame or log begins before it's drawn. Otherwise it comes out whole once it's drawn. A `drawn` between frames is a broken frame too.
+- A frame that has begun is marked broken just when it has an unmatched start or end, an unreadable line or a time that goes back, when it begins on a log's first line and its next event is a second or more later, or when the next frame or log begins before it's drawn. Otherwise it comes out whole once it's drawn. A `drawn` between frames is a broken frame too.
+- So if the time on a log's first line was a second or more, and was changed by losing its first digits, that frame never comes out whole. Cuts elsewhere in a line are only tested.
 - A broken frame changes no cause, and nothing about what's usual.
 - The areas in the list for `b` are just those that have unjudged frames, each with their count and a longest one. The list's order is only tested.
 

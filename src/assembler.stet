@@ -44,9 +44,9 @@ spec fn Assembler.frames_reported(self) -> Int {
 pub spec fn fits(open: OpenFrame, line: Line) -> Bool {
   match line {
     :comment => true
-    :event(time, :start(_)) => time >= open.now
-    :event(time, :end(name)) => time >= open.now and open.running.last()?.name == name
-    :event(time, :drawn) => time >= open.now and open.running.is_empty()
+    :event(time, :start(_)) => open.allows(time)
+    :event(time, :end(name)) => open.allows(time) and open.running.last()?.name == name
+    :event(time, :drawn) => open.allows(time) and open.running.is_empty()
     :event(_, :frame(_)) | :unreadable => false
   }
 }
@@ -56,6 +56,7 @@ pub spec fn carries_on(before: OpenFrame, line: Line, after: OpenFrame) -> Bool 
   :event(time, happened) = line else return identical(after, before)
   after.heading == before.heading
     and after.now == time
+    and not after.is_start_in_doubt
     and charges_innermost(before, time, after.work)
     and if happened is :start(name) {
       after.running.last() is some(latest)
@@ -105,6 +106,7 @@ pub fn Assembler.add(edit self, line: Line) -> Outcome? {
       and fresh.heading.start == time
       and fresh.now == time
       and fresh.running.is_empty()
+      and fresh.is_start_in_doubt == (old @line_number == 0)
   } else {
     (@state is :between_frames) == (line is :event(_, :drawn) or old @state is :between_frames)
   }
@@ -112,6 +114,7 @@ pub fn Assembler.add(edit self, line: Line) -> Outcome? {
   // Each frame comes out once, in order.
   claim @frames_reported() == (old self).frames_reported() + if result is none { 0 } else { 1 }
   claim if result is some(outcome) { outcome.number() == @frames_reported() }
+  claim @line_number == old @line_number + 1
 
   @line_number += 1
   match line {
@@ -129,7 +132,7 @@ pub fn Assembler.add(edit self, line: Line) -> Outcome? {
 // Gets ready for the first line of a new log. Returns the frame that the old one left unfinished.
 pub fn Assembler.restart(edit self) -> Outcome? {
   // No frame begins in one log and ends in the next.
-  claim @state is :between_frames and @frames_begun == old @frames_begun
+  claim @state is :between_frames and @frames_begun == old @frames_begun and @line_number == 0
   claim match (old self).open_frame() {
     some(open) => result is some(:broken(broken)) and broken.number == open.heading.number
     none => result is none

@@ -42,6 +42,29 @@ test "a frame can't begin in one log and end in the next" {
     and next.heading == Heading { number: 2, area: "forest", start: 100, line_number: 1 }
 }
 
+test "a second's pause breaks a frame only if it's right after the log's very first line" {
+  (log, is_whole) = each(
+    ("5 frame camp; 1000004 drawn", true),
+    ("5 frame camp; 1000005 drawn", false),
+    ("5 frame camp; # a comment; ; 1000005 start AI; 1000006 end AI; 1000006 drawn", false),
+    ("5 frame camp; 1000005 end AI; 1000006 drawn", false),
+    ("5 frame camp; 6 start AI; 7 end AI; 9000000 drawn", true),
+    ("; 5 frame camp; 9000000 drawn", true),
+    ("awn; 5 frame camp; 9000000 drawn", true),
+  )
+  var assembler = Assembler.new()
+  for _ in 0..2 {
+    outcomes = assembler.add_all(log)
+    if is_whole {
+      expect outcomes is [:whole(_)]
+    } else {
+      expect outcomes is [:broken(Broken { flaw: :first_line_may_be_cut, .. })]
+    }
+
+    expect assembler.restart() is none
+  }
+}
+
 table Piece | words: Str {
   begin     | "frame camp"
   start_a   | "start a"

@@ -5,6 +5,9 @@ import ./event { Micros }
 pub const root: Size = 0
 pub const root_name = "(frame)"
 
+// A time of a second or more that loses its first digits comes out at least this much too early.
+const least_cut_error = 1_000_000
+
 // Every run, in one frame, of the work that has this name and this parent. A tree is a flat list of
 // these, in which a parent comes before its children, so no depth of nesting needs recursion.
 pub data Work {
@@ -37,6 +40,7 @@ pub type Flaw =
   | never_started(name: Text)
   | frame_never_ended
   | frame_never_started
+  | first_line_may_be_cut
   | time_went_back
   | unreadable_line
 
@@ -119,14 +123,24 @@ pub type OpenFrame {
   pub readonly now: Micros,
   pub readonly work: List<Work>,
   pub readonly running: List<Running> = [],  // The innermost is last.
+
+  // A log that was emptied or rotated can begin in the middle of a time. So one on its first line
+  // isn't trusted until another comes soon after it.
+  pub readonly is_start_in_doubt: Bool,
 }
   claim @work.size > 0 and is_tree(@work)
   claim @work.sum(each => each.own) == @now - @heading.start
 
 pub fn OpenFrame.new(take heading: Heading) -> OpenFrame {
   claim result.running.is_empty() and result.now == heading.start
+  claim result.is_start_in_doubt == (heading.line_number == 1)
 
-  OpenFrame { now: heading.start, heading, work: [Work { name: root_name, parent: none }] }
+  OpenFrame {
+    now: heading.start,
+    is_start_in_doubt: heading.line_number == 1,
+    heading,
+    work: [Work { name: root_name, parent: none }],
+  }
 }
 
 fn OpenFrame.innermost(self) -> Size {
@@ -148,15 +162,39 @@ pub spec fn charges_innermost(before: OpenFrame, time: Int, after: [Work]) -> Bo
   }
 }
 
+// Whether the frame's next event may come at this time.
+pub spec fn OpenFrame.allows(self, time: Int) -> Bool {
+  time >= @now and (time < @now + 1_000_000 or not @is_start_in_doubt)
+}
+
+// Once the game's clock has reached one second, a frame can't go on from a first line that has only
+// the last digits of its time, which are `real_start % unit`.
+pub proof fn a_cut_time_is_never_believed(
+  open: OpenFrame,
+  real_start: Micros,
+  unit: Int,
+  next: Micros,
+) {
+  require open.is_start_in_doubt and 1_000_000 <= real_start <= next
+  require unit is 10 | 100 | 1000 | 10_000 | 100_000 or 1_000_000 <= unit <= real_start
+  require open.now == real_start % unit
+
+  claim not open.allows(next)
+}
+
 fn OpenFrame.advance(edit self, time: Micros) {
   if time < @now { fail Flaw.time_went_back }
+  if @is_start_in_doubt and time - @now >= least_cut_error { fail Flaw.first_line_may_be_cut }
+
+  @is_start_in_doubt = false
   @work[@innermost()].own += time - @now
   @now = time
 }
 
 pub fn OpenFrame.start(edit self, time: Micros, name: Str) {
-  claim succeeds == (time >= old @now)
+  claim succeeds == (old self).allows(time)
   claim if succeeds { @now == time and charges_innermost(old self, time, @work) }
+  claim if succeeds { not @is_start_in_doubt }
   claim if succeeds {
     @running == old @running + [Running { name, position: @innermost() }]
   }
@@ -183,8 +221,9 @@ pub fn OpenFrame.start(edit self, time: Micros, name: Str) {
 
 pub fn OpenFrame.end(edit self, time: Micros, name: Str) {
   // An end is accepted only if it matches the latest start that's still open.
-  claim succeeds == (time >= old @now and (old @running).last()?.name == name)
+  claim succeeds == ((old self).allows(time) and (old @running).last()?.name == name)
   claim if succeeds { @now == time and charges_innermost(old self, time, @work) }
+  claim if succeeds { not @is_start_in_doubt }
   claim if succeeds { @running == (old @running)[..old @running.size - 1] }
 
   @advance(time)
@@ -199,7 +238,7 @@ pub fn OpenFrame.end(edit self, time: Micros, name: Str) {
 
 pub fn OpenFrame.finish(take self, time: Micros) -> Frame {
   // A frame is whole only if no start is left without its end.
-  claim succeeds == (time >= old @now and (old @running).is_empty())
+  claim succeeds == ((old self).allows(time) and (old @running).is_empty())
   claim if succeeds { charges_innermost(old self, time, result.work) }
   claim if succeeds {
     result.heading == old @heading and result.duration == time - result.heading.start

@@ -258,6 +258,37 @@ test "b lists the broken frames" {
   expect text.contains("1 broken") and text.contains("×") and not text.contains("Bats")
 }
 
+test "a pause of a second after the log's first line is listed as a possible cut" {
+  (first_line, pause, counts, told) = each(
+    ("", 999_999, "1 stutter", "(frame) ◀ 1 1016.0"),
+    (
+      "",
+      1_000_000,
+      "0 stutters 1 broken",
+      "Frame 1 in camp, line 2: its first line may be cut short",
+    ),
+    ("# A playtest\n", 1_000_000, "1 stutter", "(frame) ◀ 1 1016.0"),
+  )
+  var screen = Screen.with_empty_log()
+  screen.log = Playtest {
+    text: "{first_line}0 frame camp\n{pause} start Render\n",
+    now: pause + 16_000,
+  }
+
+  for words in ["end Render", "drawn"] { screen.log.log(words) }
+  screen.log.draw(199, [("Render", 16)])
+  text = screen.press("") + screen.press("b")
+  expect text.contains("200 frames {counts} following") and text.contains(told)
+}
+
+test "long work in the log's first frame is a stutter like any other" {
+  var screen = Screen.with_empty_log()
+  screen.log.draw(1, [("Render", 16), ("Load", 4000)])
+  screen.log.draw(199, [("Render", 16)])
+  text = screen.press("")
+  expect text.contains("200 frames 1 stutter following") and text.contains("Load ◀ 1 4000.0")
+}
+
 test "a freeze in an area with too few frames is told of, until it's judged" {
   var screen = Screen.with_empty_log()
   screen.log.draw(100, [("Render", 16)])
@@ -300,6 +331,9 @@ test "a crowded top line cuts short neither a count nor the status" {
 // Some frames in a row. They're drawn from few areas and times, so that those often repeat.
 data Visit { area: u8, frames: u8, ms: u8, is_whole: Bool }
 
+// These frames have no work, so all of their time comes right after their first line.
+fn may_be_cut(number: Int, duration: Int) -> Bool { number == 1 and duration >= 1_000_000 }
+
 // Returns the frames that were drawn.
 fn Screen.visit(edit self, visits: [Visit]) -> List<Played> {
   var played = List<Played>()
@@ -311,7 +345,7 @@ fn Screen.visit(edit self, visits: [Visit]) -> List<Played> {
         area,
         start: @log.now,
         own: Map.of_pairs([("", ms * 1000)]),
-        is_whole: visit.is_whole,
+        is_whole: visit.is_whole and not may_be_cut(played.size + 1, ms * 1000),
       })
 
       @log.log("frame {area}")
@@ -326,7 +360,8 @@ fn Screen.visit(edit self, visits: [Visit]) -> List<Played> {
 
 test "the screen accounts for every frame that isn't judged" (visits: [Visit; 30], spare_rows: u8) {
   var screen = Screen.with_empty_log(80, 12 + Int(spare_rows) % 40)
-  waiting = model.waiting(screen.visit(visits))
+  played = screen.visit(visits)
+  waiting = model.waiting(played)
   count = waiting.sum(area => area.count)
   top_line = screen.render().text().lines()[0]
   expect top_line.contains("unjudged") == (count > 0)
@@ -345,7 +380,8 @@ test "the screen accounts for every frame that isn't judged" (visits: [Visit; 30
   expect listed.is_empty() == waiting.is_empty()
   expect text.contains("No room") == (left_out > 0)
   if left_out > 0 { expect text.contains("No room for {left_out} more area") }
-  expect text.contains("AI ended without a start") == visits.any(visit => not visit.is_whole)
+  expect text.contains("AI ended without a start")
+    == played.any(each => not each.is_whole and not may_be_cut(each.number, each.duration()))
 }
 
 test "? lists the keys, and q still quits" {

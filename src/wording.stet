@@ -56,6 +56,7 @@ pub fn flaw(found: Flaw) -> Text {
     :never_started(name) => "{name} ended without a start"
     :frame_never_ended => "it was never drawn"
     :frame_never_started => "it was drawn without a start"
+    :first_line_may_be_cut => "its first line may be cut short"
     :time_went_back => "the time went back"
     :unreadable_line => "that line can't be read"
   }
