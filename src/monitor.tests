@@ -1,4 +1,5 @@
 import ./samples { Playtest }
+import ./wording
 
 fn watch(take log: Playtest) -> Monitor {
   var monitor = Monitor.new()
@@ -9,6 +10,26 @@ fn watch(take log: Playtest) -> Monitor {
 // Returns each cause's path and count.
 fn Monitor.findings(self) -> List<Text> {
   @causes.map(each => "{each.path.join("/")} {each.count}")
+}
+
+fn Playtest.render_for(edit self, micros: Int) {
+  for words in ["frame camp", "start Render"] { @log(words) }
+  @now += micros
+  for words in ["end Render", "drawn"] { @log(words) }
+}
+
+test "at 30 frames a second, every missed refresh is a stutter" {
+  var log = Playtest {}
+  for number in 1..=3600 {
+    log.render_for(if number % 90 == 0 { 49_999 } else { 33_333 })
+  }
+
+  monitor = watch(log)
+  expect monitor.findings() == ["Render 40"] and wording.beat(monitor.causes[0]) == "every 3.0 s"
+
+  var lenient = Monitor.new(Threshold { percent: 50 })
+  log.send_to(edit lenient)
+  expect lenient.findings().is_empty()
 }
 
 test "stutters are grouped by the whole path of the work that's blamed" {
