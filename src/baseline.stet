@@ -52,6 +52,15 @@ pub proof fn defaults_catch_a_dropped_frame(duration: Micros, usual: Micros) {
   claim if duration <= usual + 2000 { not Threshold {}.is_stutter(duration, usual) }
 }
 
+// In a game that draws at every refresh, or every other, of a display of up to 144 Hz, the defaults
+// catch a frame that misses one, even if jitter takes a tenth of a refresh off it.
+pub proof fn defaults_catch_a_missed_refresh(duration: Micros, usual: Micros, refresh: Micros) {
+  require refresh * 144 >= 1_000_000 and usual <= 2 * refresh + refresh / 10
+  require duration >= usual + refresh - refresh / 10
+
+  claim Threshold {}.is_stutter(duration, usual)
+}
+
 // What one frame would have cost if it were ordinary.
 pub data Usual {
   duration: Micros,
