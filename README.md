@@ -56,7 +56,7 @@ An area's frames are judged once it has 30 whole ones, including those first 30.
 | ? | List the keys |
 | q | Quit |
 
-A stutter is at least 50% and at least 4 ms longer than usual. To change those, or where reports go:
+A stutter is at least 40% and at least 4 ms longer than usual. To change those, or where reports go:
 
     tmp/main playtest.log --percent 100 --extra 10ms --reports bugs
 
@@ -107,7 +107,7 @@ An area is never forgotten, and keeps its last 120 whole frames. That takes abou
 
 **Which frames are stutters**
 - Once an area has 30 whole frames, each of them is judged exactly once. A frame is judged against the area's last 120 whole frames as it arrives, and the first 30 against each other. It's a stutter just when it's over their median by both the percentage and the extra time.
-- So in such an area, a frame that's that much slower than every other is always caught, and one that isn't that much slower than any other never is. At up to 240 frames a second, the defaults catch a frame that takes twice the usual time.
+- So in such an area, a frame that's that much slower than every other is always caught, and one that isn't that much slower than any other never is. At up to 240 frames a second, the defaults catch a frame that takes twice the usual time. They also catch one missed refresh, less a tenth for jitter, in a game that draws at every refresh or every other of a display of up to 144 Hz.
 - Naming waits doesn't change which whole frames are stutters, how much time each loses, or how many are unjudged.
 
 **What's usual**

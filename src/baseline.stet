@@ -12,7 +12,7 @@ pub const window = 120
 
 pub type Percent = Int where it >= 1
 
-pub const default_percent = 50
+pub const default_percent = 40
 pub const default_extra = 4ms
 
 // How much longer than usual a frame has to take to be a stutter. It has to pass both marks.

@@ -6,7 +6,7 @@ fn Baseline.add_many(edit self, count: Int, costs: [Cost]) {
 
 test "a stutter has to pass both marks" {
   threshold = Threshold {}
-  expect threshold.is_stutter(24_000, 16_000) and not threshold.is_stutter(23_999, 16_000)
+  expect threshold.is_stutter(22_400, 16_000) and not threshold.is_stutter(22_399, 16_000)
   expect threshold.is_stutter(6_000, 2_000) and not threshold.is_stutter(5_999, 2_000)
   expect not Threshold { percent: 1, extra: 0s }.is_stutter(0, 0)
 }

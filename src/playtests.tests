@@ -298,7 +298,7 @@ fn check_jumps(seed: u64) -> Set<Text> {
     })
 
     state.choose_latest()
-    stutters = model.stutters(game.played, 50, 4000, [])
+    stutters = model.stutters(game.played, 40, 4000, [])
     findings = model.findings(stutters)
     expect findings_of(state.monitor) == findings
     expect (state.shown() is none) == stutters.is_empty()
