@@ -1,6 +1,7 @@
 import system { FakeDisk }
 import tasks
 import ./frame { Flaw }
+import ./report
 import ./samples { Playtest }
 
 with Fs, Disk, FileInfo, FileControl = FakeDisk.new()
@@ -304,4 +305,46 @@ test "a cut at any byte harms only its own frame, and never lengthens it" (up: U
     whole = bars.filter(bar => not bar.has_broken).map(bar => Int(bar.longest))
     expect whole is [16_000] | [16_000, 16_000]
   }
+}
+
+// This is how rsync updates a file.
+fn rename_over_log(contents: [u8]) {
+  Fs.write_file("copy.log", contents)
+  io.rename("copy.log", "game.log")
+}
+
+test "a longer copy of the log isn't counted again" {
+  var follower = Follower.new("game.log"), watcher = Monitor.new(), log = Playtest.with_two_causes()
+  in_frame_100 = log.text.cut_text("1640000 start Paths").0 + "1640000 sta"
+  rename_over_log(each(log.text, in_frame_100))
+  follower.catch_up(edit watcher)
+  for more in [100, 100, 0] {
+    log.draw(more, [("Render", 16)])
+    rename_over_log(log.text)
+    follower.catch_up(edit watcher)
+  }
+
+  expect counts(watcher) == (400, 4, 0)
+  expect watcher.causes.map(cause => "{cause.path[0]} {cause.count} {cause.lost}")
+    == ["Paths 2 60ms", "Save 2 40ms"]
+  save = watcher.causes[1]
+  expect report.text("game.log", save, save.worst.examples[0]).contains("game.log, line 481,")
+}
+
+test "a replacement is a new log if it differs, or if it's seen shorter" {
+  var other = Playtest { now: 5_000_000 }
+  other.draw(300, [("Render", 16)])
+  first = Playtest.with_two_causes().text
+  (second, third, expected) = each(
+    (other.text[..], other.text, (500, 4, 0)),
+    (first[..0], first, (400, 8, 0)),
+    (first[..first.size - 1], first, (400, 8, 0)),
+  )
+  var follower = Follower.new("game.log"), watcher = Monitor.new()
+  for contents in [first, second, third] {
+    rename_over_log(contents)
+    follower.catch_up(edit watcher)
+  }
+
+  expect counts(watcher) == expected
 }

@@ -47,6 +47,23 @@ pub fn Playtest.draw(edit self, count: Int, costs: [Cost], area: Str = "camp") {
   }
 }
 
+// Of 200 frames, Paths stutters in frames 50 and 100, and Save in 120 and 150.
+pub fn Playtest.with_two_causes() -> Playtest {
+  var log = Playtest {}
+  for (count, extra) in [
+    (50, ("Paths", 40)),
+    (50, ("Paths", 20)),
+    (20, ("Save", 30)),
+    (30, ("Save", 10)),
+  ] {
+    log.draw(count - 1, [("Render", 16)])
+    log.draw(1, [("Render", 16), extra])
+  }
+
+  log.draw(50, [("Render", 16)])
+  log
+}
+
 pub fn Playtest.log(edit self, words: Str) { @text.add("{@now} {words}\n") }
 
 // Gives the monitor the lines that were written since the last call.

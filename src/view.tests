@@ -606,14 +606,9 @@ fn Screen.play(edit self, count: Int, culprit: Str, ms: Int, area: Str = "camp")
   @log.draw(1, [("Render", 16), (culprit, ms)], area)
 }
 
-// Of 200 frames, Paths stutters in frames 50 and 100, and Save in 120 and 150.
 fn Screen.with_two_causes(waits: [Text] = []) -> Screen {
   var screen = Screen.with_empty_log(waits: waits)
-  screen.play(50, "Paths", 40)
-  screen.play(50, "Paths", 20)
-  screen.play(20, "Save", 30)
-  screen.play(30, "Save", 10)
-  screen.log.draw(50, [("Render", 16)])
+  screen.log = Playtest.with_two_causes()
   screen
 }
 
