@@ -109,7 +109,7 @@ test "a log that's emptied while the game keeps its place loses no frame" {
   expect watcher.timeline.frame_count == 200 and watcher.broken_count + watcher.stray_lines() == 0
 }
 
-fn watch(log: Str) -> Monitor {
+fn watch(log: [u8]) -> Monitor {
   var follower = Follower.new("game.log"), watcher = Monitor.new()
   Fs.write_file("game.log", log)
   follower.catch_up(edit watcher)
@@ -347,4 +347,40 @@ test "a replacement is a new log if it differs, or if it's seen shorter" {
   }
 
   expect counts(watcher) == expected
+}
+
+fn reports(watcher: Monitor) -> List<Text> {
+  watcher.causes.flat_map(cause => {
+    cause.worst.examples.map(found => report.text("game.log", cause, found))
+  })
+}
+
+// `more` is how many bytes longer it is. A slow copy leaves the log missing for a while.
+data LongerCopy { more: u16, is_seen: Bool, is_slow: Bool }
+
+test "following longer copies finds just what reading the last one would" (
+  copies: [LongerCopy; 8],
+) {
+  run_as_written()
+
+  // It has zeros, a cut first line, a stray line, stutters and letters of several bytes.
+  log = "\0".repeat(300) + "7 frame camp\n1000007 drawn\njunk\n" + log_blaming("Café").repeat(2)
+  var follower = Follower.new("game.log"), watcher = Monitor.new(), size = 0
+  for each in copies {
+    if each.is_slow {
+      io.remove("game.log")
+      follower.keep_trying(edit watcher)
+    }
+
+    size += each.more % 6000
+    rename_over_log(log.bytes.first_items(size))
+    if each.is_seen { follower.catch_up(edit watcher) }
+  }
+
+  follower.catch_up(edit watcher)
+  at_once = watch(log.bytes.first_items(size))
+  expect counts(watcher) == counts(at_once) and watcher.stray_lines() == at_once.stray_lines()
+  expect watcher.latest_broken == at_once.latest_broken and watcher.timeline == at_once.timeline
+  expect watcher.unjudged_areas() == at_once.unjudged_areas()
+    and reports(watcher) == reports(at_once)
 }
