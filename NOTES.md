@@ -18,6 +18,7 @@ None.
 12. Whenever there's a stutter, `l` shows the one with the highest frame number, with its numbers as they were when it was judged.
 13. Pressing `l` changes no count, lost time or beat.
 14. Once the game's clock has reached one second, emptying or rotating the log at any byte never makes a frame look longer than it was.
+15. Following ever longer copies of a log finds just what reading the last copy once would.
 
 ## Other rules
 - An area's usual frame time is the median of its last 120 whole frames. Those that aren't stutters are its ordinary frames.
@@ -44,7 +45,7 @@ None.
 - A time is at most 2^56 microseconds. It may go back between frames, as it does when the game restarts.
 - A carriage return or a byte order mark counts toward a line's 65,536 bytes.
 - A line is read once its newline is written, even if it's overlong, and a frame isn't broken just because the rest of it hasn't arrived.
-- The log has to be a file, not a pipe. It's read from its start, and again if it's emptied or replaced. A replaced log is first read to its end. Findings and frame numbers carry on across that.
+- The log has to be a file, not a pipe. It's read from its start, and again if it's emptied or replaced by a new log. A replaced log is first read to its end. Findings and frame numbers carry on across that.
 - A line number, in a report or the list of broken frames, is in the log as it was when that frame was read, even if it has since been emptied or replaced.
 - A log that's missing or can't be read is tried again for as long as the monitor runs. After about a second of failures it's opened afresh, and read on from the same place if the bytes just before that are unchanged.
 - Counts that don't fit on the top line, and the log's status, go on a line below it.

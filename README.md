@@ -91,6 +91,8 @@ Zero bytes at the start of a line are skipped, so you can empty the log while th
 
 A log that was emptied or rotated may begin in the middle of a time, and can't show that digits were lost. So if its very first line, after any zero bytes, is a `frame` line, and that frame's next event comes a second or more later, the frame is marked broken. There's a limit to this. A real pause there is marked broken too, unless the log begins with a comment, and a cut in a time below one second can go unnoticed.
 
+A replacement that begins with everything that was read from the old log is the same log, as when rsync brings a longer copy. The monitor checks the last 256 bytes that it read, and reads on from there. Any other replacement is a new log, whose frames are added to the old ones. There's a limit to this too. A log that's seen emptied or shorter is new, even if the same lines come back.
+
 An area is never forgotten, and keeps its last 120 whole frames. That takes about 30 KB of memory for each piece of work in a frame, so with 100 of those an area costs about 3 MB, and 300 areas cost 1 GB.
 
 ## What's proved
@@ -133,7 +135,7 @@ An area is never forgotten, and keeps its last 120 whole frames. That takes abou
 - Nothing in the program overwrites a file, and saving succeeds only if the report was written. That it's the stutter on the screen is only tested.
 
 ## What's only tested
-The proofs are about what the monitor finds, given the lines that reach it. Reading the options, following the file as it's emptied or replaced, and parsing lines are only tested. So are the keys, the graph, everything that the screen shows, and a report's wording.
+The proofs are about what the monitor finds, given the lines that reach it. Reading the options, following the file as it's emptied, copied or replaced, and parsing lines are only tested. So are the keys, the graph, everything that the screen shows, and a report's wording.
 
 Within the monitor, these are only tested too: that all work with a name that you gave counts as a wait, breaking ties, a cause's list of areas, and the list of broken frames.
 

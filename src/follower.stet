@@ -1,4 +1,4 @@
-// Follows a log file as it grows, and as a restarted game empties or replaces it.
+// Follows a log as it grows, in place or by longer copies, and as it's emptied or replaced.
 import io
 import system
 import ./monitor { Monitor }
@@ -67,7 +67,8 @@ fn Follower.read_chunk(edit self, edit watcher: Monitor) -> Bool {
   var bytes = List<u8>()
   _ = file.read_more(@place.offset - @place.tail.size, edit bytes)
   if not bytes.starts_with(@place.tail) {
-    @start_over(edit watcher)
+    @place = Place {}
+    watcher.restart_log()
     return true
   }
 
@@ -101,14 +102,9 @@ fn Follower.open_if_new(edit self, edit watcher: Monitor) -> Bool {
   // The game may have added to the old file since it was last read, just before moving it aside.
   if @read_chunk(edit watcher) { return true }
 
+  // This may be a longer copy of the same log. The place is kept until its tail shows otherwise.
   @file = io.open(@path)
-  @start_over(edit watcher)
   true
-}
-
-fn Follower.start_over(edit self, edit watcher: Monitor) {
-  @place = Place {}
-  watcher.restart_log()
 }
 
 // Fails unless the path leads to a plain file.

@@ -115,3 +115,11 @@ with emptied.open("wb", buffering=0) as game, watching(emptied) as keyboard:
     wait_for(keyboard, b"200 frames 0 stutters following")
     game.writelines([b"x" * 1_000_000] * 300 + [b"\n", ordinary])
     wait_for(keyboard, b"201 frames 0 stutters 1 stray line following")
+
+# Ever longer copies of a log are renamed over it, and each ends in the middle of a line.
+copied, copy = Path("copied.log"), Path("copy.log")
+with watching(copied) as keyboard:
+    for count in [10, 20, 30]:
+        copy.write_text(three_seconds * count + "0 fra")
+        copy.rename(copied)
+        wait_for(keyboard, f"{180 * count:,} frames {count} stutters following".encode())
