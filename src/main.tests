@@ -31,11 +31,26 @@ fn screen_soon(wait: Duration = 1s) -> Text {
   pane.frame(0).text()
 }
 
+// A terminal that takes no output between two times.
+type Stalled { from: MonotonicTime, until: MonotonicTime }
+
+Stalled is Stdout {
+  forward write, flush
+
+  fn write_unbuffered(self, data: [u8], more_ms: Int) -> Stdout.write_unbuffered {
+    now = Clock.monotonic()
+    if @from <= now < @until and tasks.sleep(@until - now) is not :woke { return :canceled }
+    Stdout.write_unbuffered(data, more_ms)
+  }
+}
+
 // Runs `script` beside main, which then has to quit cleanly.
-fn while_running(script: concurrent fn()) {
+fn while_running(stall_at: Duration = 0s, stall_for: Duration = 0s, script: concurrent fn()) {
   run_as_written()  // If the q were lost, the program would rightly keep running.
   Stdin.after(5s, "q")
-  (exit_code, _) = tasks.all(main, script)
+  from = Clock.monotonic() + stall_at
+  (exit_code, _) =
+    tasks.all(() => with Stdout = Stalled { from, until: from + stall_for } { main() }, script)
   expect exit_code == 0 and Terminal.mode is :normal
 }
 
@@ -121,6 +136,26 @@ test "what's saved is what the user was looking at" (arrivals: [u8; 12], has_cho
       saved = frame_named(io.read_text("stutters/{name}"))
       expect seen.last_items(4) == List.filled(4, saved)
     }
+  })
+}
+
+test "s doesn't save a stutter that arrived while the terminal was stalled" {
+  var log = Playtest.with_two_causes()
+  Fs.write_file("game.log", log.text)
+  log.draw(1, [("Render", 16)])
+  with_201 = log.text
+  log.draw(1, [("Render", 16), ("Paths", 90)])
+
+  Stdin.after(each(1200ms, 4190ms), each("s", "ss", "ls", "\rs"))
+  while_running(stall_at: 1s, stall_for: 3200ms, () => {
+    expect screen_soon().contains("Frame 50 ")
+    Fs.write_file("game.log", with_201)
+    expect screen_soon(1200ms).contains("200 frames")
+    Fs.write_file("game.log", log.text)
+    expect screen_soon(2200ms).contains("Not saved") and not io.exists("stutters")
+
+    Stdin.after(400ms, "s")
+    expect screen_soon(500ms).contains("Saved stutters/frame-202.txt")
   })
 }
 
