@@ -1,5 +1,6 @@
 // These tests run the real main on a fake terminal. Time is simulated, so waiting takes no time.
 import io
+import random
 import sockets { FakeSignals }
 import system { FakeDisk, FakeEnv, FakeLog, FakeStdin, FakeStdout }
 import tasks
@@ -156,6 +157,43 @@ test "s doesn't save a stutter that arrived while the terminal was stalled" {
 
     Stdin.after(400ms, "s")
     expect screen_soon(500ms).contains("Saved stutters/frame-202.txt")
+  })
+}
+
+// Each of these chooses a stutter, or goes back to the costliest.
+const choosing_keys = ["", "s", "l", "\r", "\x1b[C", "\x1b[B", "l\x1b"]
+
+test "however the terminal stalls, only what it showed is saved" (seed: u64) {
+  // These times are in tenths of a second. In each, the game draws a frame and the user glances.
+  var rng = random.new(seed)
+  from = rng.below(14)
+  until = from + rng.below(16)
+  pressed = max(until + rng.between(-8, 4), 0)
+  costs = List.filled_by(30, at => if rng.below(6) == 0 { 20 + rng.below(1 + 9 * at) } else { 10 })
+  is_frozen = from + 2 <= pressed < until
+  first_keys = if is_frozen { choosing_keys[rng.below(choosing_keys.size)] } else { "" }
+  Stdin.after(1070ms + pressed * 100ms, "{first_keys}s")
+  Fs.write_file("game.log", short_log())
+  while_running(stall_at: 1s + from * 100ms, stall_for: (until - from) * 100ms, () => {
+    var seen: List<Int?> = [frame_named(screen_soon())], log = Playtest { text: short_log() }
+    for ms in costs {
+      log.draw(1, [("Job {ms % 2}", ms)])
+      Fs.write_file("game.log", log.text)
+      seen.push(frame_named(screen_soon(100ms)))
+    }
+
+    is_refused = screen_soon(500ms).contains("Not saved")
+    expect io.exists("stutters") == not is_refused
+    if Set.of(seen + [frame_named(screen_soon(0s))]).size == 1 { expect not is_refused }
+    if not io.exists("stutters") { return }
+
+    // Glances at a frozen screen don't count toward the time to react.
+    live = List.filled_by(pressed + 1, at => at).filter(at => not (from < at <= until))
+    for name in io.list_names("stutters") {
+      saved = frame_named(io.read_text("stutters/{name}"))
+      expect saved == seen[pressed]
+      if first_keys == "" { expect live.last_items(3).all(at => seen[at] == saved) }
+    }
   })
 }
 
