@@ -51,6 +51,7 @@ None.
 - Counts that don't fit on the top line, and the log's status, go on a line below it.
 - The graph remembers 65,536 frames. A bar over about six times the usual frame time is cut off with ▲.
 - Until the user chooses a stutter, the screen follows the worst one of the costliest cause. Within half a second of that changing, `s` only chooses the new stutter, and a second `s` saves it.
+- The terminal has stalled if output waits 100 ms for it. During a stall, and for half a second after, `s` neither saves nor chooses any stutter but the one on the frozen screen, even if another key has chosen it.
 - A stutter that the user has chosen stays on the screen until they choose again. If ten worse ones arrive, it's titled "Outranked".
 - An eleventh example that `l` added stays last, whatever arrives, and ← and → step off it and back. It goes when another cause is chosen, `l` finds a newer stutter, or Esc goes back to the costliest cause.
 - If a report's name is taken, it gets a suffix, as in frame-41-2.txt.

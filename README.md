@@ -56,6 +56,8 @@ An area's frames are judged once it has 30 whole ones, including those first 30.
 | ? | List the keys |
 | q | Quit |
 
+`s` gives you half a second to react to a stutter that has just appeared, and time in which the terminal takes no output doesn't count toward that. If you press it at a frozen screen, it saves the stutter on that screen, or says "Not saved". There's a limit to this. Output that the terminal has taken counts as seen, even if it's still in a buffer on its way to you.
+
 A stutter is at least 40% and at least 4 ms longer than usual. To change those, or where reports go:
 
     tmp/main playtest.log --percent 100 --extra 10ms --reports bugs
@@ -132,7 +134,7 @@ An area is never forgotten, and keeps its last 120 whole frames. That takes abou
 - Whenever there's a stutter, jumping to the latest chooses the one with the highest frame number in any area, just as it was judged, along with its cause. The jump changes no count, lost time or beat, and with no stutter it does nothing. The stutter's place among the examples is only tested.
 - Once there are 30 whole frames, the names of waits to warn of are just those that have run in no whole frame. Before that there are none. Their order is only tested.
 - However long a line is, and in whatever pieces it arrives, the monitor keeps just its first 65,537 bytes after any leading zero bytes. Finding where it ends, and calling an overlong line unreadable, are only tested.
-- Nothing in the program overwrites a file, and saving succeeds only if the report was written. That it's the stutter on the screen is only tested.
+- Nothing in the program overwrites a file, and saving succeeds only if the report was written. That it's the stutter on the screen, even when the terminal stalls, is only tested.
 
 ## What's only tested
 The proofs are about what the monitor finds, given the lines that reach it. Reading the options, following the file as it's emptied, copied or replaced, and parsing lines are only tested. So are the keys, the graph, everything that the screen shows, and a report's wording.

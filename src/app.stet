@@ -1,13 +1,11 @@
-// What the user is looking at. This module knows nothing about the screen or about files.
+// What the user is looking at. This module knows nothing about widgets or about files.
 import ./cause { CauseId }
+import ./display { Display, time_to_react }
 import ./monitor { Monitor }
 import ./stutter { Stutter }
 import ./timeline { Measure }
 
 const max_frames_per_bar = 1024
-
-// A key that comes this soon after the screen changes may be meant for what was there before.
-pub const time_to_react = 500ms
 
 // How reading the log is going.
 pub type Status = catching_up | following | waiting | failing(reason: Text)
@@ -40,7 +38,8 @@ pub type App {
   // It holds a copy of the stutter, so that worse ones can't take it away while it's being read.
   choice: Choice? = none,
 
-  // When the costliest stutter last changed, until the user has had time to react to that.
+  // The `Display.time` when the costliest stutter last changed, until the user has had time to
+  // react.
   changed_at: MonotonicTime? = none,
 }
 
@@ -51,11 +50,11 @@ pub fn App.new(log_name: Str, take report_folder: Path, take monitor: Monitor) -
 // Call this regularly. `add_lines` gives the monitor whatever is new in the log.
 pub fn App.read_log(edit self, add_lines: fn(edit Monitor) -> Status) {
   // Keys wait while lines are added, so that time isn't counted until the next call.
-  if @changed_at is some(time) and Clock.monotonic() - time >= time_to_react { @changed_at = none }
+  if @changed_at is some(time) and Display.time() - time >= time_to_react { @changed_at = none }
 
   before = @costliest()?.example.number()
   @status = add_lines(edit @monitor)
-  if @costliest()?.example.number() != before { @changed_at = Clock.monotonic() }
+  if @costliest()?.example.number() != before { @changed_at = Display.time() }
 }
 
 pub fn App.zoom_in(edit self) { @frames_per_bar = max(@frames_per_bar / 2, 1) }

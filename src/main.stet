@@ -9,6 +9,7 @@ import extra/term_ui as ui
 import ./app { App }
 import ./baseline { Percent, Threshold }
 import ./demo { Game }
+import ./display { Watched }
 import ./follower { Follower }
 import ./monitor { Monitor }
 import ./source { Source }
@@ -51,16 +52,19 @@ fn run_on_screen(options: Options) -> ui.Ending {
   reports: Path = if options.reports is some(folder) { folder.path() } else { "stutters" }
   watcher = Monitor.new(threshold, Waits.new(options.wait))
   var state = App.new(options.log?.text() else "demo", reports, watcher)
-  (ending, received) = terminal.full_screen(time_to_stop, screen => with ScreenIo = screen.io() {
-    // `ui.run` would copy every baseline for each key and each poll.
-    ui.run_without_undo(
-      ui.Options { uses_alt: false },
-      (edit provider) => with ui.View = edit provider {
-        input.keep_reading(edit state)
-        view.show(edit state)
-      },
-    )
-  })
+  (ending, received) = terminal.full_screen(
+    time_to_stop,
+    screen => with ScreenIo = screen.io(), ScreenIo = Watched {} {
+      // `ui.run` would copy every baseline for each key and each poll.
+      ui.run_without_undo(
+        ui.Options { uses_alt: false },
+        (edit provider) => with ui.View = edit provider {
+          input.keep_reading(edit state)
+          view.show(edit state)
+        },
+      )
+    },
+  )
 
   // If a signal stopped the program, it exits by that signal once main has returned.
   if received is some(signal) { Signals.exit_with_signal(signal) }

@@ -160,6 +160,20 @@ test "s doesn't save a stutter that arrived while the terminal was stalled" {
   })
 }
 
+test "a stall doesn't use up the time to react to a stutter that had just appeared" {
+  Fs.write_file("game.log", short_log())
+  (pressed, expected) =
+    each((3100ms, "only just appeared"), (3500ms, "Saved stutters/frame-42.txt"))
+  Stdin.after(pressed, "s")
+  while_running(stall_at: 1200ms, stall_for: 1800ms, () => {
+    expect screen_soon().contains("Frame 41")
+    io.append_lines("game.log", "0 frame camp\n90000 drawn\n")
+    expect screen_soon(200ms).contains("Frame 42")
+    io.append_lines("game.log", "0 frame camp\n10000 drawn\n")
+    expect screen_soon(3s).contains(expected)
+  })
+}
+
 // Each of these chooses a stutter, or goes back to the costliest.
 const choosing_keys = ["", "s", "l", "\r", "\x1b[C", "\x1b[B", "l\x1b"]
 

@@ -4,6 +4,7 @@ import extra/tui { Style }
 import ./app { App, Choice, Notice }
 import ./cause { CauseId }
 import ./dialogs
+import ./display { Display }
 import ./event { Micros }
 import ./graph
 import ./report
@@ -185,6 +186,7 @@ fn fit_between(before: Str, name: Str, after: Str, columns: Int) -> Text {
 
 fn stutter_browser(edit state: App) {
   shown = state.shown() else return empty_cause_list(state.monitor.unjudged_count)
+  Display.set_next(shown.example.number())
 
   ui.with_size((_, rows) => {
     if not state.is_tree_enlarged {
@@ -212,6 +214,10 @@ fn empty_cause_list(unjudged_count: Size) {
 }
 
 fn save(edit state: App, shown: Choice) -> Notice {
+  if Display.was_frozen_without(shown.example.number()) {
+    return :not_saved("the terminal had stalled before it showed this stutter.")
+  }
+
   if state.has_just_changed() {
     state.choose_shown()
     return :not_saved("this stutter had only just appeared. Press s again to save it.")

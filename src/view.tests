@@ -39,7 +39,7 @@ fn Screen.render(edit self) -> tui.Frame {
     :following
   })
 
-  _ = tasks.sleep(app.time_to_react)
+  _ = tasks.sleep(display.time_to_react)
   state.read_log(_ => :following)
   @session.render((edit provider) => with ui.View = edit provider { show(edit state) })
 }
