@@ -120,7 +120,7 @@ fn remark_on(blamed: Str, ordinary: [Played]) -> Text? {
   "Runs in {ran.size} of {ordinary.size} ordinary frames, at {middle(ran) / 1000}.0 ms"
 }
 
-pub fn findings(all: [Example]) -> List<Finding> {
+pub fn findings(all: [Example], playtest: [Played]) -> List<Finding> {
   Set.of(all.map(each => each.blamed)).keys().map(path => {
     blamed = all.filter(each => each.blamed == path)
     Finding {
@@ -129,25 +129,32 @@ pub fn findings(all: [Example]) -> List<Finding> {
       lost: blamed.sum(each => each.duration - each.usual_duration),
       areas: Set.of(blamed.map(each => each.area)),
       worst: blamed.sorted_by(each => -each.duration).first_items(10),
-      beat: beat(hitch_starts(blamed).last_items(32)),
+      beat: beat(hitch_starts(blamed).last_items(32), playtest),
     }
   })
 }
 
 // A hitch begins at each of a cause's stutters that has no other in the three frames before it.
-pub fn hitch_starts(blamed: [Example]) -> List<Int> {
+pub fn hitch_starts(blamed: [Example]) -> List<Example> {
   numbers = Set.of(blamed.map(each => each.number))
   firsts = blamed.filter(each => not [1, 2, 3].any(back => numbers.has(each.number - back)))
-  firsts.sorted_by(each => each.number).map(each => each.start)
+  firsts.sorted_by(each => each.number)
 }
 
-fn beat(starts: [Int]) -> Int? {
-  gaps = List.filled_by(starts.size - 1, at => starts[at + 1] - starts[at])
-  measured = gaps.filter(gap => gap > 0)
+// A gap has no length if the clock went back anywhere in it, or stood still.
+fn gap_between(earlier: Example, later: Example, playtest: [Played]) -> Int? {
+  whole = playtest.filter(each => each.is_whole and earlier.number <= each.number <= later.number)
+  if not whole.map(each => each.start).is_sorted() or later.start == earlier.start { return none }
+  later.start - earlier.start
+}
+
+fn beat(starts: [Example], playtest: [Played]) -> Int? {
+  gaps = List.filled_by(starts.size - 1, at => gap_between(starts[at], starts[at + 1], playtest))
+  measured = gaps.filter_map(gap => gap)
   if measured.is_empty() { return none }
 
   period = middle(measured)
-  regular = gaps.count(gap => {
+  regular = measured.count(gap => {
     [(9, 11), (19, 21), (29, 31)].any(((low, high)) => low * period <= gap * 10 <= high * period)
   })
 

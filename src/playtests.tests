@@ -157,21 +157,21 @@ fn waiting_of(area: UnjudgedArea) -> Waiting {
   Waiting { area: name, count: frame_count, longest, longest_number }
 }
 
-// Returns the stutters that the monitor and the model agree on.
+// Returns the stutters and the causes that the monitor and the model agree on.
 fn check_playtest(
   seed: u64,
   percent: Int,
   extra: Duration,
   waits: [Text] = [],
   has_vsync: Bool = false,
-) -> List<Example> {
+) -> (List<Example>, List<Finding>) {
   var game = Game { rng: random.new(seed), has_vsync }
   var watcher = Monitor.new(Threshold { percent, extra }, Waits.new(waits))
   for _ in 0..=game.rng.below(5) { game.play_scene() }
   game.log.send_to(edit watcher)
 
   stutters = model.stutters(game.played, percent, extra.micros(), waits)
-  (found, expected) = (findings_of(watcher), model.findings(stutters))
+  (found, expected) = (findings_of(watcher), model.findings(stutters, game.played))
   expect found.map(cause => cause.path) == expected.map(cause => cause.path)
   for id, cause in found { expect cause == expected[id] }
   expect watcher.stutter_count() == stutters.size
@@ -201,7 +201,7 @@ fn check_playtest(
     expect bars[at].cause.map(id => found[id].path) == blamed.get(each.number)
   }
 
-  stutters
+  (stutters, expected)
 }
 
 test "the monitor agrees with the model" (seed: u64, percent: u8, extra_ms: u8) {
@@ -216,8 +216,8 @@ test "the monitor agrees with the model about waits" (seed: u64, percent: u8, ch
 test "the made-up playtests have waits that are blamed, and waits that are spared" {
   var blamed = 0, spared = 0
   for seed in 0..8 {
-    named = check_playtest(u64(seed), 50, 4ms, ["Vsync"], has_vsync: true)
-    unnamed = check_playtest(u64(seed), 50, 4ms, has_vsync: true)
+    (named, _) = check_playtest(u64(seed), 50, 4ms, ["Vsync"], has_vsync: true)
+    (unnamed, _) = check_playtest(u64(seed), 50, 4ms, has_vsync: true)
     expect named.map(each => each.number) == unnamed.map(each => each.number)
     for at, each in named {
       if each.blamed == "/Vsync" { blamed += 1 }
@@ -231,8 +231,8 @@ test "the made-up playtests have waits that are blamed, and waits that are spare
 test "the made-up playtests reach the hard cases" {
   var reached = Set<Text>()
   for seed in 0..8 {
-    stutters = check_playtest(u64(seed), 50, 4ms)
-    for cause in model.findings(stutters) {
+    (stutters, causes) = check_playtest(u64(seed), 50, 4ms)
+    for cause in causes {
       blamed = stutters.filter(each => each.blamed == cause.path)
       hitches = model.hitch_starts(blamed).size
       if hitches > 5 {
@@ -263,6 +263,43 @@ test "the made-up playtests reach the hard cases" {
     "no beat",
     "old hitches",
   ]
+}
+
+// Frames begin every 100 ms, and two in each ten are slow, but a few begin at other times. Returns
+// whether the monitor and the model found a beat.
+fn check_unsteady_clock(seed: u64) -> Bool {
+  var rng = random.new(seed), log = Playtest {}, watcher = Monitor.new(), played = List<Played>()
+  for number in 1..=65 {
+    (is_odd, is_slow) = (rng.below(16) == 0, number >= 10 and number % 10 < 2)
+    shift = if is_odd { [-9_000_000, -100_001, -100_000, 100_001][rng.below(4)] } else { 0 }
+    area = if is_odd and rng.below(2) == 0 { "cave" } else { "camp" }
+    is_whole = not is_odd or rng.below(3) > 0
+    (start, ms) = (9_000_000 + number * 100_000 + shift, if is_slow { 50 } else { 10 })
+    own: Map<Text, Int> = Map.of_pairs([("", 0), ("/AI", ms * 1000)])
+    played.push(Played { number, area, start, own, is_whole })
+
+    log.now = start
+    if is_whole {
+      log.draw(1, [("AI", ms)], area)
+    } else {
+      for words in ["frame {area}", "end AI", "drawn"] { log.log(words) }
+    }
+
+    if rng.below(10) == 0 { watcher.restart_log() }
+    log.send_to(edit watcher)
+  }
+
+  expected = model.findings(model.stutters(played, 40, 4000, []), played)
+  expect findings_of(watcher) == expected
+  expected[0].beat is not none
+}
+
+test "the monitor agrees with the model about beats, wherever the clock goes back" (seed: u64) {
+  _ = check_unsteady_clock(seed)
+}
+
+test "some of the unsteady clocks leave a beat, and some don't" {
+  expect 10 <= List.filled_by(50, seed => check_unsteady_clock(u64(seed))).count(has => has) <= 40
 }
 
 // All that naming waits has to leave alone.
@@ -299,7 +336,7 @@ fn check_jumps(seed: u64) -> Set<Text> {
 
     state.choose_latest()
     stutters = model.stutters(game.played, 40, 4000, [])
-    findings = model.findings(stutters)
+    findings = model.findings(stutters, game.played)
     expect findings_of(state.monitor) == findings
     expect (state.shown() is none) == stutters.is_empty()
 
