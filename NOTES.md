@@ -19,6 +19,7 @@ None.
 13. Pressing `l` changes no count, lost time or beat.
 14. Once the game's clock has reached one second, emptying or rotating the log at any byte never makes a frame look longer than it was.
 15. Following ever longer copies of a log finds just what reading the last copy once would.
+16. A gap in which the clock went back never supports a beat.
 
 ## Other rules
 - An area's usual frame time is the median of its last 120 whole frames. Those that aren't stutters are its ordinary frames.

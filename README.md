@@ -40,6 +40,8 @@ If the blamed work ran in at least one of the ordinary frames, and in no more th
 
 *Beat* is the time from one hitch to the next. Two of a cause's stutters whose frame numbers differ by 3 or less are in one hitch, whatever lies between them, and a chain of them is one hitch too. So a cause that never pauses for longer is one long hitch, with no beat. Counts, lost time and examples go by stutters.
 
+The clock has gone back, as it does when the game restarts, wherever a whole frame starts earlier than the whole frame before it did, in any area, judged or not. A gap with such a step anywhere in it, from one hitch's first frame to the next one's, counts as off the beat. Emptying or replacing the log isn't itself a restart.
+
 An area's frames are judged once it has 30 whole ones, including those first 30. Until then the top line counts them as *unjudged*, and `b` shows the longest in each area, so look there for a freeze in a place that the player only passed through.
 
 | Key | What it does |
@@ -128,7 +130,7 @@ An area is never forgotten, and keeps its last 120 whole frames. That takes abou
 - Each stutter is counted once, under the one cause that has the path of the work that's blamed. A cause's count and lost time cover just its own stutters.
 - A cause's examples are its own stutters, longest first. One is left out only when there are ten examples that are at least as long. That no stutter is listed twice is only tested.
 - A cause's hitches are just the chains of its stutters that are up to 3 frames apart, in whatever order they're judged. Each begins when its first frame does.
-- A beat is reported only if at least four of the gaps between the last 32 hitches, and three quarters of them all, are within a tenth of a beat of one, two or three beats. Here a gap is the difference between two times in the log, even if the game restarted between them. That a beat is found when there is one, and that it's the median gap and not a half or a third of that, are only tested.
+- A beat is reported only if at least four of the gaps between the last 32 hitches, and three quarters of them all, are within a tenth of a beat of one, two or three beats. A gap in which the clock went back is never one of those. That a beat is found when there is one, and that it's the median gap and not a half or a third of that, are only tested.
 
 **The rest**
 - Whenever there's a stutter, jumping to the latest chooses the one with the highest frame number in any area, just as it was judged, along with its cause. The jump changes no count, lost time or beat, and with no stutter it does nothing. The stutter's place among the examples is only tested.

@@ -14,7 +14,7 @@ const min_gaps_on_beat = 4
 const max_frames_apart = 3
 
 // A chain of stutters that are so close together that a player feels them as one.
-type Hitch { start: Micros, first_frame: Size, last_frame: Size }
+type Hitch { run: Size, start: Micros, first_frame: Size, last_frame: Size }
 
 // The hitches are in the order of their frames. Old ones are kept, since they're among the latest
 // again if frames that are judged late join the newer ones together.
@@ -52,23 +52,28 @@ spec fn stutters_soon_after(frames: [Size], number: Int) -> Bool {
 
 pub spec fn Rhythm.has_stutter(self, frame_number: Size) -> Bool { @frames.has(frame_number) }
 
-pub spec fn Rhythm.has_hitch_from(self, frame_number: Int, start: Int) -> Bool {
-  any hitch in @hitches { hitch.first_frame == frame_number and hitch.start == start }
+pub spec fn Rhythm.has_hitch_from(self, frame_number: Int, start: Int, run: Int) -> Bool {
+  any hitch in @hitches {
+    hitch.first_frame == frame_number and hitch.start == start and hitch.run == run
+  }
 }
 
 pub fn Rhythm.new() -> Rhythm { Rhythm {} }
 
 // An area's first frames are judged late, so stutters may come out of order.
-pub fn Rhythm.add(edit self, frame_number: Size, start: Micros) {
+pub fn Rhythm.add(edit self, frame_number: Size, start: Micros, run: Size = 0) {
   claim every number: Size {
     @has_stutter(number) == (number == frame_number or (old self).has_stutter(number))
   }
 
   // A hitch starts when its first frame does.
   claim every hitch in @hitches {
-    (hitch.first_frame == frame_number and hitch.start == start) or any known in old @hitches {
-      known.first_frame == hitch.first_frame and known.start == hitch.start
-    }
+    (hitch.first_frame == frame_number and hitch.start == start and hitch.run == run)
+      or any known in old @hitches {
+        known.first_frame == hitch.first_frame
+          and known.start == hitch.start
+          and known.run == hitch.run
+      }
   }
 
   @frames = proof_only(@frames + [frame_number])
@@ -76,7 +81,7 @@ pub fn Rhythm.add(edit self, frame_number: Size, start: Micros) {
   // The stutter joins whichever hitches are within its reach, on either side.
   from = @hitches.partition_point(hitch => hitch.last_frame < frame_number - max_frames_apart)
   to = @hitches.partition_point(hitch => hitch.first_frame <= frame_number + max_frames_apart)
-  var joined = Hitch { start, first_frame: frame_number, last_frame: frame_number }
+  var joined = Hitch { run, start, first_frame: frame_number, last_frame: frame_number }
   if from < to {
     if @hitches[from].first_frame < frame_number { joined = @hitches[from] }
     joined.last_frame = max(@hitches[to - 1].last_frame, frame_number)
@@ -96,11 +101,14 @@ pub proof fn order_of_judging_is_irrelevant(a: Rhythm, b: Rhythm) {
   hitches_agree(a, b, a.hitches.size)
 }
 
-// Whether a hitch comes one, two or three beats after the one before, to within a tenth of a beat.
+// Whether a hitch comes one, two or three beats after the one before, to within a tenth of a beat,
+// and in the same run of the game's clock.
 spec fn keeps_beat(hitches: [Hitch], at: Int, period: Int) -> Bool {
-  (hitches.get(at - 1), hitches.get(at)) is (some(earlier), some(later)) and any beats in 1..4 {
-    (beats * 10 - 1) * period <= (later.start - earlier.start) * 10 <= (beats * 10 + 1) * period
-  }
+  (hitches.get(at - 1), hitches.get(at)) is (some(earlier), some(later))
+    and earlier.run == later.run
+    and any beats in 1..4 {
+      (beats * 10 - 1) * period <= (later.start - earlier.start) * 10 <= (beats * 10 + 1) * period
+    }
 }
 
 // Returns the median gap between hitches, if at least three quarters of the gaps keep that beat.
@@ -115,8 +123,7 @@ pub fn Rhythm.beat(self) -> Micros? {
   latest = @hitches.last_items(max_hitches)
   if latest.is_empty() { return none }
 
-  // The clock goes back when the game is restarted. That gap has no length, and keeps no beat.
-  gaps = List.filled_by(latest.size - 1, at => latest[at + 1].start - latest[at].start)
+  gaps = List.filled_by(latest.size - 1, at => gap_between(latest[at], latest[at + 1]))
   lengths = gaps.filter(gap => gap > 0).map(gap => Micros(gap))
   if lengths.is_empty() { return none }
 
@@ -127,6 +134,11 @@ pub fn Rhythm.beat(self) -> Micros? {
   prove on_beat == gaps.map(gap => is_on_beat(gap, period)).count(is_kept => is_kept)
   prove on_beat == later.count(at => keeps_beat(latest, at, period))
   if on_beat >= min_gaps_on_beat and on_beat * 4 >= gaps.size * 3 { period } else { none }
+}
+
+// The clock goes back when the game is restarted. That gap has no length, and so keeps no beat.
+fn gap_between(earlier: Hitch, later: Hitch) -> Int {
+  if earlier.run == later.run { later.start - earlier.start } else { 0 }
 }
 
 // Regular work doesn't always cause a stutter, so a gap may skip a beat or two.

@@ -81,7 +81,7 @@ test "slow frames in a row are one hitch, in whatever order they're judged" {
 test "a stutter that's judged late may fall inside a hitch" {
   var rhythm = Rhythm.new()
   for number in [50, 53, 51] { rhythm.add(number, number * 1000) }
-  expect rhythm.hitches == [Hitch { start: 50_000, first_frame: 50, last_frame: 53 }]
+  expect rhythm.hitches == [Hitch { run: 0, start: 50_000, first_frame: 50, last_frame: 53 }]
 }
 
 test "a cause that never pauses is one long hitch, with no beat" {

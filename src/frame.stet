@@ -32,7 +32,15 @@ pub spec fn is_tree(work: [Work]) -> Bool {
 }
 
 // Which frame this is, and where and when it began.
-pub data Heading { number: Size, area: Text, start: Micros, line_number: Size }
+pub data Heading {
+  number: Size,
+  area: Text,
+  start: Micros,
+  line_number: Size,
+
+  // How often the clock had gone back by `start`. Times can be compared only within one run.
+  run: Size = 0,
+}
 
 // What makes a frame broken.
 pub type Flaw =
