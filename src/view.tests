@@ -258,6 +258,13 @@ test "b lists the broken frames" {
   expect text.contains("1 broken") and text.contains("×") and not text.contains("Bats")
 }
 
+test "the count of broken frames has a thousands comma" {
+  var screen = Screen.with_empty_log()
+  screen.log.text.add("0 drawn\n".repeat(1335))
+  expect screen.press("").contains("1,335 frames 0 stutters 1,335 broken")
+  expect screen.press("b").contains("The latest 100 of 1,335.")
+}
+
 test "a pause of a second after the log's first line is listed as a possible cut" {
   (first_line, pause, counts, told) = each(
     ("", 999_999, "1 stutter", "(frame) ◀ 1 1016.0"),
