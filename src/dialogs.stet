@@ -73,7 +73,8 @@ fn broken_list(watcher: Monitor) {
     return ui.label(if watcher.unjudged_count == 0 { "None so far." } else { "None are broken." })
   }
 
-  intro = "The latest {count} of {watcher.broken_count}. All are left out of the baseline."
+  total = watcher.broken_count.with_commas()
+  intro = "The latest {count} of {total}. All are left out of the baseline."
   ui.label(intro, style: Style { dim: true })
   ui.scroll_list("frames", count, at => ui.text(describe(watcher.latest_broken[at])))
 }

@@ -111,7 +111,7 @@ fn header_items(state: App) -> List<HeaderItem> {
   ]
 
   (broken, unjudged, stray) = (watcher.broken_count, watcher.unjudged_count, watcher.stray_lines())
-  if broken > 0 { items.push(("{broken} broken", warning)) }
+  if broken > 0 { items.push(("{broken.with_commas()} broken", warning)) }
   if unjudged > 0 { items.push(("{unjudged.with_commas()} unjudged", warning)) }
   if stray > 0 {
     items.push((stray.with_noun("stray line", "stray lines"), warning))
