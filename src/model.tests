@@ -1,5 +1,5 @@
-// A slow, plain model of the monitor, written from the rules in NOTES.md. It looks at a whole
-// playtest at once, and shares no code or constant with the program.
+// A slow, plain model of the monitor, written from the rules in README.md and NOTES.md. It looks at
+// a whole playtest at once, and shares no code or constant with the program.
 
 // A frame as the game meant it, so the model reads no log. `own` has the own time of each path, in
 // the order in which they first ran, beginning with "" for the frame itself.

@@ -1,5 +1,5 @@
 // Which of an area's frames are stutters, given all the whole frames that have been `seen` there.
-// Only claims use this. Its numbers come from NOTES.md, and not from the code that it judges.
+// Only claims use this. Its numbers come from README.md, and not from the code that it judges.
 import ./baseline { Threshold, median_busy, median_duration, ordinary_frames, recent }
 import ./frame { Frame }
 import ./median { middle_of }
