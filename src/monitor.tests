@@ -12,16 +12,10 @@ fn Monitor.findings(self) -> List<Text> {
   @causes.map(each => "{each.path.join("/")} {each.count}")
 }
 
-fn Playtest.render_for(edit self, micros: Int) {
-  for words in ["frame camp", "start Render"] { @log(words) }
-  @now += micros
-  for words in ["end Render", "drawn"] { @log(words) }
-}
-
 test "at 30 frames a second, every missed refresh is a stutter" {
   var log = Playtest {}
   for number in 1..=3600 {
-    log.render_for(if number % 90 == 0 { 49_999 } else { 33_333 })
+    log.draw(1, [("Render", if number % 90 == 0 { 49_999 } else { 33_333 })], unit: 1us)
   }
 
   monitor = watch(log)

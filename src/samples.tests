@@ -6,16 +6,33 @@ import ./monitor { Monitor }
 import ./stutter { Stutter }
 import ./waits { Waits }
 
-// A path, such as "Update/AI", and how many milliseconds its last name takes.
+// A path, such as "Update/AI", and how long its last name takes. That's in milliseconds, unless a
+// `unit` is given. The path "" is time that no work covers.
 pub type Cost = (Str, Int)
 
+pub const only_render: [Cost] = [("Render", 16)]
+
+// In a game that waits for the display, 5 ms of new work makes a frame twice as long.
+pub const on_time: [Cost] = [("Render", 13), ("Vsync", 3)]
+pub const missed_refresh: [Cost] = [("Render", 13), ("Paths", 5), ("Vsync", 14)]
+
+fn names_in(path: Str) -> List<Str> {
+  if path.is_empty() { [] } else { path.split('/').list() }
+}
+
 // Returns a frame that runs each path in turn, and spends no time anywhere else.
-pub fn frame_of(costs: [Cost], number: Size = 1, area: Str = "camp", start: Micros = 0) -> Frame {
+pub fn frame_of(
+  costs: [Cost],
+  number: Size = 1,
+  area: Str = "camp",
+  start: Micros = 0,
+  unit: Duration = 1ms,
+) -> Frame {
   var open = OpenFrame.new(Heading { number, area, start, line_number: 1 }), now = start
-  for (path, ms) in costs {
-    names = path.split('/').list()
+  for (path, time) in costs {
+    names = names_in(path)
     for name in names { open.start(now, name) }
-    now += ms * 1000
+    now += time * unit.micros()
     for _, name in reverse names { open.end(now, name) }
   }
 
@@ -33,13 +50,19 @@ pub fn stutter_of(take slow: Frame, ordinary: [Cost], waits: [Text] = []) -> Stu
 pub data Playtest { text: Text = "", now: Micros = 0 }
 
 // Adds `count` frames like that of `frame_of`.
-pub fn Playtest.draw(edit self, count: Int, costs: [Cost], area: Str = "camp") {
+pub fn Playtest.draw(
+  edit self,
+  count: Int,
+  costs: [Cost],
+  area: Str = "camp",
+  unit: Duration = 1ms,
+) {
   for _ in 0..count {
     @log("frame {area}")
-    for (path, ms) in costs {
-      names = path.split('/').list()
+    for (path, time) in costs {
+      names = names_in(path)
       for name in names { @log("start {name}") }
-      @now += ms * 1000
+      @now += time * unit.micros()
       for _, name in reverse names { @log("end {name}") }
     }
 
@@ -47,20 +70,27 @@ pub fn Playtest.draw(edit self, count: Int, costs: [Cost], area: Str = "camp") {
   }
 }
 
+// Adds a frame that has `culprit` on top of the `ordinary` costs, between ordinary frames.
+pub fn Playtest.stutter(
+  edit self,
+  ordinary: [Cost],
+  culprit: Cost,
+  frames_before: Int = 0,
+  frames_after: Int = 0,
+  area: Str = "camp",
+) {
+  @draw(frames_before, ordinary, area)
+  @draw(1, ordinary + [culprit], area)
+  @draw(frames_after, ordinary, area)
+}
+
 // Of 200 frames, Paths stutters in frames 50 and 100, and Save in 120 and 150.
 pub fn Playtest.with_two_causes() -> Playtest {
   var log = Playtest {}
-  for (count, extra) in [
-    (50, ("Paths", 40)),
-    (50, ("Paths", 20)),
-    (20, ("Save", 30)),
-    (30, ("Save", 10)),
-  ] {
-    log.draw(count - 1, [("Render", 16)])
-    log.draw(1, [("Render", 16), extra])
-  }
-
-  log.draw(50, [("Render", 16)])
+  log.stutter(only_render, ("Paths", 40), frames_before: 49)
+  log.stutter(only_render, ("Paths", 20), frames_before: 49)
+  log.stutter(only_render, ("Save", 30), frames_before: 19)
+  log.stutter(only_render, ("Save", 10), frames_before: 29, frames_after: 50)
   log
 }
 

@@ -1,5 +1,4 @@
-import ./frame { Heading, OpenFrame }
-import ./samples { Cost, frame_of, stutter_of }
+import ./samples { Cost, frame_of, on_time, stutter_of }
 
 fn blamed_for(ordinary: [Cost], slow: [Cost], waits: [Text] = []) -> Text {
   stutter_of(frame_of(slow), ordinary, waits).blamed_path().join("/")
@@ -35,37 +34,20 @@ test "a tie goes to the work that took longer, and then to the first" {
 }
 
 test "time that no work covers is blamed on the frame itself" {
-  var open = OpenFrame.new(Heading { number: 1, area: "camp", start: 0, line_number: 1 })
-  open.start(0, "AI")
-  open.end(11_000, "AI")
-  found = stutter_of(open.finish(50_000), [("AI", 10)])
+  found = stutter_of(frame_of([("AI", 11), ("", 39)]), [("AI", 10)])
   expect found.blamed == root and found.growth(root) == 39_000 and found.excess() == 40_000
 }
-
-// Each piece of work takes so many microseconds, and "" is time that no work covers.
-fn exact_frame(costs: [(Str, Int)]) -> Frame {
-  var open = OpenFrame.new(Heading { number: 1, area: "camp", start: 0, line_number: 1 }), now = 0
-  for (name, micros) in costs {
-    if name != "" { open.start(now, name) }
-    now += micros
-    if name != "" { open.end(now, name) }
-  }
-
-  open.finish(now)
-}
-
-const on_time: [Cost] = [("Render", 13), ("Vsync", 3)]
 
 test "a wait is excused only if the work overran a usual frame, and the wait didn't" {
   (paths, vsync, blamed) =
     each((3001, 16_000, "Paths"), (3000, 16_000, "Vsync"), (3001, 16_001, "Vsync"))
-  slow = exact_frame([("Render", 13_000), ("Paths", paths), ("Vsync", vsync)])
+  slow = frame_of([("Render", 13_000), ("Paths", paths), ("Vsync", vsync)], unit: 1us)
   found = stutter_of(slow, on_time, ["Vsync"])
   expect found.blamed_path() == [blamed] and found.are_waits_excused == (blamed == "Paths")
 }
 
 test "time that no work covers can excuse a wait" {
-  slow = exact_frame([("Render", 13_000), ("", 5000), ("Vsync", 14_000)])
+  slow = frame_of([("Render", 13_000), ("", 5000), ("Vsync", 14_000)], unit: 1us)
   found = stutter_of(slow, on_time, ["Vsync", "(frame)"])
   expect found.blamed == root and found.are_waits_excused
 }

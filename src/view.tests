@@ -3,7 +3,7 @@ import system { FakeDisk, FakeLog }
 import tasks
 import ./model { Played }
 import ./monitor { Monitor }
-import ./samples { Cost, Playtest }
+import ./samples { Cost, Playtest, missed_refresh, on_time, only_render }
 import ./waits { Waits }
 
 with Fs, Disk, FileInfo, FileControl = FakeDisk.new(), Log = FakeLog.new()
@@ -18,17 +18,18 @@ fn Screen.with_empty_log(columns: Int = 80, rows: Int = 24, waits: [Text] = []) 
   }
 }
 
+const ordinary: [Cost] = [("Update/AI", 2), ("Render", 8)]
+
 // The log begins with 40 ordinary frames.
 fn Screen.new(columns: Int = 80, rows: Int = 24, waits: [Text] = []) -> Screen {
   var screen = Screen.with_empty_log(columns, rows, waits)
-  screen.log.draw(40, [("Update/AI", 2), ("Render", 8)])
+  screen.log.draw(40, ordinary)
   screen
 }
 
 // Adds one frame in which `culprit` takes an extra `ms`, and nine ordinary ones.
 fn Screen.stutter(edit self, culprit: Str, ms: Int) {
-  @log.draw(1, [("Update/AI", 2), ("Render", 8), (culprit, ms)])
-  @log.draw(9, [("Update/AI", 2), ("Render", 8)])
+  @log.stutter(ordinary, (culprit, ms), frames_after: 9)
 }
 
 // The user has had time to see whatever was in the log.
@@ -283,7 +284,7 @@ test "a pause of a second after the log's first line is listed as a possible cut
   }
 
   for words in ["end Render", "drawn"] { screen.log.log(words) }
-  screen.log.draw(199, [("Render", 16)])
+  screen.log.draw(199, only_render)
   text = screen.press("") + screen.press("b")
   expect text.contains("200 frames {counts} following") and text.contains(told)
 }
@@ -291,17 +292,17 @@ test "a pause of a second after the log's first line is listed as a possible cut
 test "long work in the log's first frame is a stutter like any other" {
   var screen = Screen.with_empty_log()
   screen.log.draw(1, [("Render", 16), ("Load", 4000)])
-  screen.log.draw(199, [("Render", 16)])
+  screen.log.draw(199, only_render)
   text = screen.press("")
   expect text.contains("200 frames 1 stutter following") and text.contains("Load ◀ 1 4000.0")
 }
 
 test "a freeze in an area with too few frames is told of, until it's judged" {
   var screen = Screen.with_empty_log()
-  screen.log.draw(100, [("Render", 16)])
+  screen.log.draw(100, only_render)
   screen.log.draw(3, [("Render", 2000)], "doorway")
   for words in ["frame doorway", "start Load", "drawn"] { screen.log.log(words) }
-  screen.log.draw(100, [("Render", 16)])
+  screen.log.draw(100, only_render)
   var text = screen.press("")
   expect text.contains("204 frames 0 stutters 1 broken 3 unjudged following")
   expect text.contains("No stutters yet, but 3 frames are unjudged. Press b to see where.")
@@ -309,9 +310,9 @@ test "a freeze in an area with too few frames is told of, until it's judged" {
   expect text.contains("Frame 104 in doorway, line 415: Load started and didn't end")
   expect text.contains("doorway: 3 frames, the longest is frame 101 at 2.0 s")
 
-  screen.log.draw(26, [("Render", 16)], "doorway")
+  screen.log.draw(26, only_render, "doorway")
   expect screen.press("").contains("230 frames 0 stutters 1 broken 29 unjudged following")
-  screen.log.draw(1, [("Render", 16)], "doorway")
+  screen.log.draw(1, only_render, "doorway")
   text = screen.press("")
   expect text.contains("231 frames 3 stutters 1 broken following")
   expect text.contains("Frame 104 in doorway")
@@ -423,9 +424,6 @@ test "any keys work at any size, while stutters arrive" (columns: u8, rows: u8, 
     expect shown.example.blamed_path() == screen.state.monitor.causes[shown.cause].path
   }
 }
-
-const on_time: [Cost] = [("Render", 13), ("Vsync", 3)]
-const missed_refresh: [Cost] = [("Render", 13), ("Paths", 5), ("Vsync", 14)]
 
 // There are 600 frames, of which every 60th has the `slow` costs.
 fn Screen.with_vsync(waits: [Text], slow: [Cost] = missed_refresh) -> Screen {
@@ -607,12 +605,6 @@ test "the warning shows as many names as fit, and at least a part of the first" 
   expect name_warning(names, 39) == `No work named "Wait for vs…" and 2 more`
 }
 
-// Adds `count` frames of 16 ms. In the last of them, `culprit` takes another `ms`.
-fn Screen.play(edit self, count: Int, culprit: Str, ms: Int, area: Str = "camp") {
-  @log.draw(count - 1, [("Render", 16)], area)
-  @log.draw(1, [("Render", 16), (culprit, ms)], area)
-}
-
 fn Screen.with_two_causes(waits: [Text] = []) -> Screen {
   var screen = Screen.with_empty_log(waits: waits)
   screen.log = Playtest.with_two_causes()
@@ -636,7 +628,7 @@ test "l shows the latest stutter among its cause's examples, and changes no tota
 test "what l chose stays when a newer stutter arrives, and one s saves it" {
   var screen = Screen.with_two_causes()
   _ = screen.press("l")
-  screen.play(1, "Paths", 30)
+  screen.log.stutter(only_render, ("Paths", 30))
   expect screen.press("").contains("2/2 · Frame 150 ")
   expect screen.press("s").contains("Saved bugs/frame-150.txt")
   expect io.read_text("bugs/frame-150.txt").starts_with("Frame 150 in camp took 26.0 ms")
@@ -647,14 +639,12 @@ test "what l chose stays when a newer stutter arrives, and one s saves it" {
 
 test "l does nothing until there's a stutter, and then goes by frame number" {
   var screen = Screen.with_empty_log()
-  screen.play(5, "Load", 50, "cave")
-  screen.log.draw(5, [("Render", 16)], "cave")
+  screen.log.stutter(only_render, ("Load", 50), frames_before: 4, frames_after: 5, area: "cave")
   before = screen.press("")
   expect screen.press("l") == before
 
-  screen.play(50, "Paths", 20)
-  screen.log.draw(40, [("Render", 16)])
-  screen.log.draw(20, [("Render", 16)], "cave")
+  screen.log.stutter(only_render, ("Paths", 20), frames_before: 49, frames_after: 40)
+  screen.log.draw(20, only_render, "cave")
   expect screen.press("").contains("Frame 5 in cave")
   expect screen.press("l").contains("Frame 60 in camp")
 }
@@ -662,11 +652,11 @@ test "l does nothing until there's a stutter, and then goes by frame number" {
 test "l ignores the log's times, and broken frames" {
   var screen = Screen.with_two_causes()
   screen.log.now = 0
-  screen.play(10, "Paths", 25)
-  screen.play(5, "Paths", 90)
+  screen.log.stutter(only_render, ("Paths", 25), frames_before: 9)
+  screen.log.stutter(only_render, ("Paths", 90), frames_before: 4)
   screen.log.text = screen.log.text.trim_suffix("drawn\n") + "junk\n"
   screen.log.log("drawn")
-  screen.log.draw(5, [("Render", 16)])
+  screen.log.draw(5, only_render)
   text = screen.press("l")
   expect text.contains("220 frames 5 stutters 1 broken") and text.contains("2/3 · Frame 210 ")
 }

@@ -1,4 +1,3 @@
-import ./frame { Heading, OpenFrame }
 import ./samples { frame_of }
 
 // Returns the busy and the waiting time.
@@ -24,8 +23,5 @@ test "what runs inside a wait is busy, unless it's named too" {
 }
 
 test "the frame itself is never a wait, though work that has its name can be" {
-  var open = OpenFrame.new(Heading { number: 1, area: "camp", start: 0, line_number: 1 })
-  open.start(0, "(frame)")
-  open.end(3, "(frame)")
-  expect split(open.finish(10), ["(frame)"]) == (7, 3)
+  expect split(frame_of([("(frame)", 3), ("", 7)], unit: 1us), ["(frame)"]) == (7, 3)
 }
