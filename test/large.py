@@ -4,17 +4,11 @@
 An argument multiplies the length of the long playtest.
 """
 import contextlib
-import fcntl
-import os
-import pty
-import re
-import select
-import struct
-import subprocess
 import sys
-import termios
 import time
 from pathlib import Path
+
+from terminal import running
 
 
 def frame(names, cost, nested=False, area="camp"):
@@ -28,39 +22,17 @@ def frame(names, cost, nested=False, area="camp"):
     return f"0 frame {area}\n{before}0 start {last}\n{cost} end {last}\n{after}{cost} drawn\n"
 
 
-def words(output):
-    """Returns the words in the program's output, with one space between each."""
-    return b" ".join(re.sub(rb"\x1b\[[0-9;?]*[A-Za-z]", b" ", output).split())
-
-
-def wait_for(keyboard, text):
-    seen, deadline = b"", time.monotonic() + 120
-    while text not in words(seen):
-        assert time.monotonic() < deadline, f"it didn't show {text}"
-        if select.select([keyboard], [], [], 1)[0]:
-            seen = seen[-500:] + os.read(keyboard, 65536)
-        else:
-            os.write(keyboard, b"\x0c")  # Only changes are drawn, until Ctrl-L asks for it all.
-
-
 @contextlib.contextmanager
 def watching(log, *options):
-    """Runs the program on a terminal of its own, and removes the log afterwards."""
-    keyboard, terminal = pty.openpty()
-    fcntl.ioctl(terminal, termios.TIOCSWINSZ, struct.pack("4H", 24, 80, 0, 0))
-    command = [os.environ["PROGRAM"], log, *options]
-    program = subprocess.Popen(command, stdin=terminal, stdout=terminal)
-    os.close(terminal)
+    """Runs the program, and removes the log afterwards, since it may be large."""
     try:
-        yield keyboard
+        with running(log, *options) as terminal:
+            yield terminal
     finally:
-        program.kill()
-        program.wait()
-        os.close(keyboard)
         log.unlink()
 
 
-LEFT = b"\x1b[D"  # This chooses the stutter that has just appeared.
+LEFT = "\x1b[D"  # This chooses the stutter that has just appeared.
 
 
 def check(name, pieces, expected, waits=(), choose=LEFT):
@@ -70,11 +42,11 @@ def check(name, pieces, expected, waits=(), choose=LEFT):
         file.write(frame(["Done"], 1, area="THE-END"))
 
     started = time.monotonic()
-    with watching(log, "--reports", name, *(f"--wait={wait}" for wait in waits)) as keyboard:
-        wait_for(keyboard, b"THE-END")
+    with watching(log, "--reports", name, *(f"--wait={wait}" for wait in waits)) as terminal:
+        terminal.wait_for("THE-END")
         read = time.monotonic()
-        os.write(keyboard, b"w" + choose + b"s")
-        wait_for(keyboard, b"Saved")
+        terminal.press(f"w{choose}s")
+        terminal.wait_for("Saved")
         print(f"{name}: read in {read - started:.2f} s, saved in {time.monotonic() - read:.2f} s")
 
     [report] = Path(name).iterdir()
@@ -87,13 +59,13 @@ jobs = [f"Job {number}" for number in range(100)]
 three_seconds = frame(jobs, 16000) * 179 + frame(jobs, 50000)
 check("long", [three_seconds] * hitches, f"{hitches:,} stutters in camp")
 check("long-waits", [three_seconds] * hitches, "Job 99 (wait) ◀", ["Job 99", "Typo"])
-check("long-latest", [three_seconds] * hitches, f"Frame {180 * hitches} in camp", choose=b"l")
+check("long-latest", [three_seconds] * hitches, f"Frame {180 * hitches} in camp", choose="l")
 
 jobs = [f"Job {number}" for number in range(20000)]
 for name, nested in [("wide", False), ("deep", True)]:
     frames = [frame(jobs, 16000, nested)] * 120 + [frame(jobs, 50000, nested)]
     check(name, frames, "Job 19999 ◀")
-    check(f"{name}-latest", frames + frames[-1:] * 10, "Frame 131 in camp", choose=b"l")
+    check(f"{name}-latest", frames + frames[-1:] * 10, "Frame 131 in camp", choose="l")
 
     # A thousand of these names are in the log, and a thousand aren't.
     waits = [f"Job {number}" for number in range(19000, 21000)]
@@ -106,20 +78,20 @@ check("junk", [calm * 20, "x" * 50_000_000 + "\n", frame(["Save"], 50000)], "Sav
 # The log is emptied while the game is 300 MB into it, and then gets one line that's as long.
 emptied = Path("emptied.log")
 ordinary = frame(["Render"], 16000).encode()
-with emptied.open("wb", buffering=0) as game, watching(emptied) as keyboard:
+with emptied.open("wb", buffering=0) as game, watching(emptied) as terminal:
     game.write(ordinary * 100)
-    wait_for(keyboard, b"100 frames 0 stutters following")
+    terminal.wait_for("100 frames 0 stutters following")
     game.truncate(0)
     game.seek(300_000_000)
     game.write(ordinary * 100)
-    wait_for(keyboard, b"200 frames 0 stutters following")
+    terminal.wait_for("200 frames 0 stutters following")
     game.writelines([b"x" * 1_000_000] * 300 + [b"\n", ordinary])
-    wait_for(keyboard, b"201 frames 0 stutters 1 stray line following")
+    terminal.wait_for("201 frames 0 stutters 1 stray line following")
 
 # Ever longer copies of a log are renamed over it, and each ends in the middle of a line.
 copied, copy = Path("copied.log"), Path("copy.log")
-with watching(copied) as keyboard:
+with watching(copied) as terminal:
     for count in [10, 20, 30]:
         copy.write_text(three_seconds * count + "0 fra")
         copy.rename(copied)
-        wait_for(keyboard, f"{180 * count:,} frames {count} stutters following".encode())
+        terminal.wait_for(f"{180 * count:,} frames {count} stutters following")
