@@ -1,11 +1,5 @@
-import ./samples { Playtest }
+import ./samples { Playtest, watch }
 import ./wording
-
-fn watch(take log: Playtest) -> Monitor {
-  var monitor = Monitor.new()
-  log.send_to(edit monitor)
-  monitor
-}
 
 // Returns each cause's path and count.
 fn Monitor.findings(self) -> List<Text> {
@@ -116,18 +110,6 @@ test "a hitch that begins in an area that's still being learned keeps its beat" 
   }
 
   expect watch(log).causes[0].rhythm.beat() == 1_000_000
-}
-
-test "the latest stutter has the highest frame number, whichever is judged last" {
-  var log = Playtest {}
-  log.draw(1, [("Load", 200)], "cave")
-  log.draw(1, [("Save", 50)], "camp")
-  expect watch(log).latest_stutter is none
-
-  for area in each(["cave", "camp"], ["camp", "cave"]) { log.draw(29, [("AI", 10)], area) }
-  monitor = watch(log)
-  latest = monitor.latest_stutter else panic("there are two stutters")
-  expect latest.found.number() == 2 and monitor.causes[latest.cause].path == ["Save"]
 }
 
 // A run of the game from time 0, in which the first frame from each of `save_seconds` also saves.

@@ -101,3 +101,10 @@ pub fn Playtest.send_to(edit self, edit watcher: Monitor) {
   for line in @text.lines() { watcher.add_line(line) }
   @text.clear()
 }
+
+// Returns a monitor that has read this log.
+pub fn watch(take log: Playtest) -> Monitor {
+  var monitor = Monitor.new()
+  log.send_to(edit monitor)
+  monitor
+}

@@ -1,56 +1,10 @@
 import io
 import system { FakeDisk, FakeLog }
-import tasks
 import ./model { Played }
-import ./monitor { Monitor }
 import ./samples { Cost, Playtest, missed_refresh, on_time, only_render }
-import ./waits { Waits }
+import ./screen { Screen, down, end, escape, graph_in, left, right, up }
 
 with Fs, Disk, FileInfo, FileControl = FakeDisk.new(), Log = FakeLog.new()
-
-// The view, running with no terminal.
-type Screen { state: App, session: ui.Session, log: Playtest = Playtest {} }
-
-fn Screen.with_empty_log(columns: Int = 80, rows: Int = 24, waits: [Text] = []) -> Screen {
-  Screen {
-    state: App.new("game.log", "bugs", Monitor.new(waits: Waits.new(waits))),
-    session: ui.Session.new((columns, rows)),
-  }
-}
-
-const ordinary: [Cost] = [("Update/AI", 2), ("Render", 8)]
-
-// The log begins with 40 ordinary frames.
-fn Screen.new(columns: Int = 80, rows: Int = 24, waits: [Text] = []) -> Screen {
-  var screen = Screen.with_empty_log(columns, rows, waits)
-  screen.log.draw(40, ordinary)
-  screen
-}
-
-// Adds one frame in which `culprit` takes an extra `ms`, and nine ordinary ones.
-fn Screen.stutter(edit self, culprit: Str, ms: Int) {
-  @log.stutter(ordinary, (culprit, ms), frames_after: 9)
-}
-
-// The user has had time to see whatever was in the log.
-fn Screen.render(edit self) -> tui.Frame {
-  edit state = @state
-  state.read_log((edit watcher) => {
-    @log.send_to(edit watcher)
-    :following
-  })
-
-  _ = tasks.sleep(display.time_to_react)
-  state.read_log(_ => :following)
-  @session.render((edit provider) => with ui.View = edit provider { show(edit state) })
-}
-
-// Returns the words on the screen after these keys are typed, with one space between each.
-fn Screen.press(edit self, keys: Str) -> Text {
-  _ = @render()
-  @session.send_keys(keys, uses_alt: false)
-  @render().text().words().list().join(" ")
-}
 
 test "causes are listed by the time that they lost, with their beats" {
   var screen = Screen.new()
@@ -85,13 +39,6 @@ test "a long path keeps its innermost names" {
   expect fit_path(names, 15) == "… > Camp > Fire"
   expect fit_path(names, 0) == "… > Fire"
 }
-
-const up = "\x1b[A"
-const down = "\x1b[B"
-const right = "\x1b[C"
-const left = "\x1b[D"
-const end = "\x1b[F"
-const escape = "\x1b"
 
 test "the arrows move among causes and their examples" {
   var screen = Screen.new()
@@ -425,17 +372,6 @@ test "any keys work at any size, while stutters arrive" (columns: u8, rows: u8, 
   }
 }
 
-// There are 600 frames, of which every 60th has the `slow` costs.
-fn Screen.with_vsync(waits: [Text], slow: [Cost] = missed_refresh) -> Screen {
-  var screen = Screen.with_empty_log(waits: waits)
-  for _ in 0..10 {
-    screen.log.draw(59, on_time)
-    screen.log.draw(1, slow)
-  }
-
-  screen
-}
-
 test "with waits named, the graph's title gives the usual busy time" {
   var named = Screen.with_vsync(["Vsync"]), unnamed = Screen.with_vsync([])
   expect named.press("").contains("Now in camp, usually 16.0 ms (13.0 busy) · 16 frames per bar ─")
@@ -507,10 +443,6 @@ test "a long name doesn't push out the mark of a wait" {
   text = screen.press("")
   expect text.contains("A … > Renderer::") and text.contains("… (wait) 10 41.0 ms")
   expect text.contains("… (wait) ◀ 1 40.0") and text.contains("… (wait) 1 1.0")
-}
-
-fn graph_in(screen: Str) -> List<Text> {
-  screen.lines()[2..7].map(line => "{line.trim_prefix("│").trim_suffix("│").trim_end()}")
 }
 
 test "w switches the bars to busy time and back, and leaves the rest of the screen" {
@@ -603,131 +535,4 @@ test "the warning shows as many names as fit, and at least a part of the first" 
   names: List<Text> = ["Wait for vsync", "a", "b"]
   expect name_warning(names, 40) == `No work named "Wait for vsync", "a", "b"`
   expect name_warning(names, 39) == `No work named "Wait for vs…" and 2 more`
-}
-
-fn Screen.with_two_causes(waits: [Text] = []) -> Screen {
-  var screen = Screen.with_empty_log(waits: waits)
-  screen.log = Playtest.with_two_causes()
-  screen
-}
-
-test "l shows the latest stutter among its cause's examples, and changes no totals" {
-  var screen = Screen.with_two_causes()
-  for (keys, cause, title) in [
-    ("", "A Paths", "1/2 · Frame 50 "),
-    ("l", "B Save", "2/2 · Frame 150 in camp took 26.0 ms, usually 16.0 ms"),
-    (left, "B Save", "1/2 · Frame 120 "),
-    (escape, "A Paths", "1/2 · Frame 50 "),
-  ] {
-    text = screen.press(keys)
-    expect text.contains(title) and ui.highlighted_text(screen.render()).contains(cause)
-    expect text.contains("Paths 2 56.0 ms 60.0 ms -") and text.contains("Save 2 46.0 ms 40.0 ms -")
-  }
-}
-
-test "what l chose stays when a newer stutter arrives, and one s saves it" {
-  var screen = Screen.with_two_causes()
-  _ = screen.press("l")
-  screen.log.stutter(only_render, ("Paths", 30))
-  expect screen.press("").contains("2/2 · Frame 150 ")
-  expect screen.press("s").contains("Saved bugs/frame-150.txt")
-  expect io.read_text("bugs/frame-150.txt").starts_with("Frame 150 in camp took 26.0 ms")
-  expect screen.press("l").contains("2/3 · Frame 201 ")
-  expect ui.highlighted_text(screen.render()).contains("A Paths")
-  expect screen.press(right).contains("3/3 · Frame 100 ")
-}
-
-test "l does nothing until there's a stutter, and then goes by frame number" {
-  var screen = Screen.with_empty_log()
-  screen.log.stutter(only_render, ("Load", 50), frames_before: 4, frames_after: 5, area: "cave")
-  before = screen.press("")
-  expect screen.press("l") == before
-
-  screen.log.stutter(only_render, ("Paths", 20), frames_before: 49, frames_after: 40)
-  screen.log.draw(20, only_render, "cave")
-  expect screen.press("").contains("Frame 5 in cave")
-  expect screen.press("l").contains("Frame 60 in camp")
-}
-
-test "l ignores the log's times, and broken frames" {
-  var screen = Screen.with_two_causes()
-  screen.log.now = 0
-  screen.log.stutter(only_render, ("Paths", 25), frames_before: 9)
-  screen.log.stutter(only_render, ("Paths", 90), frames_before: 4)
-  screen.log.text = screen.log.text.trim_suffix("drawn\n") + "junk\n"
-  screen.log.log("drawn")
-  screen.log.draw(5, only_render)
-  text = screen.press("l")
-  expect text.contains("220 frames 5 stutters 1 broken") and text.contains("2/3 · Frame 210 ")
-}
-
-test "l works while the tree has the whole screen, and puts its cursor on the blame" {
-  var screen = Screen.with_two_causes(["Save"])
-  text = screen.press("\r" + each("", up, "l" + up) + "l")
-  expect text.contains("2/2 · Frame 150 ") and not text.contains("per bar")
-  expect text.contains("Busy 16.0 ms, usually 16.0 ms. Waited 10.0 ms │")
-  expect ui.highlighted_text(screen.render()).contains("Save (wait) ◀")
-}
-
-test "l leaves the focus where it is" {
-  var on_causes = Screen.with_two_causes(), on_tree = Screen.with_two_causes()
-  expect on_causes.press("l" + up).contains("Frame 50 ")
-  expect on_tree.press("\tl" + up).contains("Frame 150 ")
-  expect ui.highlighted_text(on_tree.render()).contains("(frame)")
-}
-
-test "l leaves the graph alone" {
-  var screen = Screen.with_two_causes(["Save"])
-  _ = screen.press("+w")
-  before = screen.render().text()
-  expect screen.press("l").contains("8 frames per bar · busy")
-  expect graph_in(screen.render().text()) == graph_in(before)
-}
-
-test "? lists l, which does nothing while a list is open" {
-  var screen = Screen.with_two_causes()
-  key = each("?", "b")
-  expect screen.press(key + "l").contains("l Jump to the latest stutter") == (key == "?")
-  expect screen.press(escape).contains("1/2 · Frame 50 ")
-}
-
-// Load stutters by 40 ms in every tenth frame from 51 to 141, and by `last_ms` in frame 151.
-fn Screen.with_eleven_loads(last_ms: Int = 20) -> Screen {
-  var screen = Screen.new()
-  screen.stutter("Save", 20)
-  for _ in 0..10 { screen.stutter("Load", 40) }
-  screen.stutter("Load", last_ms)
-  screen
-}
-
-test "a latest stutter that isn't among the ten worst comes after them, and displaces none" {
-  var screen = Screen.with_eleven_loads(each(20, 40))
-  expect screen.press("").contains("1/10 · Frame 51 ")
-  expect screen.press("l").contains("11/11 · Frame 151 ")
-  for rank in reverse 0..10 {
-    expect screen.press(left).contains(" {rank + 1}/11 · Frame {51 + 10 * rank} ")
-  }
-
-  expect screen.press(right.repeat(12)).contains("11/11 · Frame 151 ")
-  expect screen.press("s").contains("Saved bugs/frame-151.txt")
-  expect screen.press(each(escape, down + up)).contains("1/10 · Frame 51 ")
-}
-
-test "the extra example stays last when a worse stutter arrives, until l finds that one" {
-  (key, title) = each((left, "10/11 · Frame 131 "), (right, "11/11 · Frame 151 "))
-  var screen = Screen.with_eleven_loads()
-  expect screen.press("l" + left).contains("10/11 · Frame 141 ")
-  screen.stutter("Load", 90)
-  expect screen.press("").contains("Outranked · Frame 141 ")
-  expect screen.press(key).contains(title)
-  expect screen.press("l").contains("1/10 · Frame 161 ")
-}
-
-test "the latest stutter keeps the numbers that it was judged by" {
-  var screen = Screen.with_eleven_loads()
-  screen.log.draw(200, [("Render", 3), ("Load", 2)])
-  text = screen.press("l")
-  expect text.contains("Now in camp, usually 5.0 ms")
-  expect text.contains("Frame 151 in camp took 30.0 ms, usually 10.0 ms")
-  expect text.contains("Load ◀ 1 20.0 20.0 0.0 +20.0")
 }
