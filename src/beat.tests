@@ -1,4 +1,6 @@
 import random
+import ./samples { Cost }
+import ./screen { Screen }
 
 // Returns the beat, in milliseconds, of separate hitches that start at these times.
 fn beat_of(starts_ms: [Int]) -> Int? {
@@ -60,6 +62,23 @@ test "slow frames in a row are one hitch" {
   }
 
   expect rhythm.beat() == 4_000_000
+}
+
+test "slow frames up to three apart are one jerk, which has a beat" {
+  (slow, row) = each(
+    ([50, 52][..], "Paths 20 50.0 ms 600.0 ms every 3.0 s"),
+    ([50, 53, 56][..], "Paths 30 50.0 ms 900.0 ms every 3.0 s"),
+    ([50, 54][..], "Paths 20 50.0 ms 600.0 ms -"),
+  )
+  var screen = Screen.with_empty_log()
+  for number in 1..=1470 {
+    var costs: List<Cost> = [("Render", 20)]
+    if slow.has(number % 147) { costs.push(("Paths", 30)) }
+    screen.log.draw(1, costs)
+  }
+
+  text = screen.press("")
+  expect text.contains(row) and not text.contains("Runs in")
 }
 
 test "stutters can be added out of order" {

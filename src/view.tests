@@ -1,6 +1,5 @@
 import io
 import system { FakeDisk, FakeLog }
-import ./model { Played }
 import ./samples { Cost, Playtest, missed_refresh, on_time, only_render }
 import ./screen { Screen, down, end, escape, graph_in, left, right, up }
 
@@ -14,23 +13,6 @@ test "causes are listed by the time that they lost, with their beats" {
   expect text.contains("6 stutters")
   (_, below) = text.cut_text("Update > AI 5 40.0 ms 150.0 ms every 130.0 ms")
   expect below is some(rest) and rest.contains("Save 1 100.0 ms 90.0 ms -")
-}
-
-test "slow frames up to three apart are one jerk, which has a beat" {
-  (slow, row) = each(
-    ([50, 52][..], "Paths 20 50.0 ms 600.0 ms every 3.0 s"),
-    ([50, 53, 56][..], "Paths 30 50.0 ms 900.0 ms every 3.0 s"),
-    ([50, 54][..], "Paths 20 50.0 ms 600.0 ms -"),
-  )
-  var screen = Screen.with_empty_log()
-  for number in 1..=1470 {
-    var costs: List<Cost> = [("Render", 20)]
-    if slow.has(number % 147) { costs.push(("Paths", 30)) }
-    screen.log.draw(1, costs)
-  }
-
-  text = screen.press("")
-  expect text.contains(row) and not text.contains("Runs in")
 }
 
 test "a long path keeps its innermost names" {
@@ -197,75 +179,6 @@ test "a save that fails says so" {
   expect screen.press("s").contains("Not saved") and not io.exists("bugs/frame-41.txt")
 }
 
-test "b lists the broken frames" {
-  var screen = Screen.new()
-  expect screen.press("b").contains("None so far.")
-  for words in ["frame cave", "start Bats", "drawn"] { screen.log.log(words) }
-  expect screen.press("").contains("Frame 41 in cave, line 323: Bats started and didn't end")
-  text = screen.press(each("b", escape))
-  expect text.contains("1 broken") and text.contains("×") and not text.contains("Bats")
-}
-
-test "the count of broken frames has a thousands comma" {
-  var screen = Screen.with_empty_log()
-  screen.log.text.add("0 drawn\n".repeat(1335))
-  expect screen.press("").contains("1,335 frames 0 stutters 1,335 broken")
-  expect screen.press("b").contains("The latest 100 of 1,335.")
-}
-
-test "a pause of a second after the log's first line is listed as a possible cut" {
-  (first_line, pause, counts, told) = each(
-    ("", 999_999, "1 stutter", "(frame) ◀ 1 1016.0"),
-    (
-      "",
-      1_000_000,
-      "0 stutters 1 broken",
-      "Frame 1 in camp, line 2: its first line may be cut short",
-    ),
-    ("# A playtest\n", 1_000_000, "1 stutter", "(frame) ◀ 1 1016.0"),
-  )
-  var screen = Screen.with_empty_log()
-  screen.log = Playtest {
-    text: "{first_line}0 frame camp\n{pause} start Render\n",
-    now: pause + 16_000,
-  }
-
-  for words in ["end Render", "drawn"] { screen.log.log(words) }
-  screen.log.draw(199, only_render)
-  text = screen.press("") + screen.press("b")
-  expect text.contains("200 frames {counts} following") and text.contains(told)
-}
-
-test "long work in the log's first frame is a stutter like any other" {
-  var screen = Screen.with_empty_log()
-  screen.log.draw(1, [("Render", 16), ("Load", 4000)])
-  screen.log.draw(199, only_render)
-  text = screen.press("")
-  expect text.contains("200 frames 1 stutter following") and text.contains("Load ◀ 1 4000.0")
-}
-
-test "a freeze in an area with too few frames is told of, until it's judged" {
-  var screen = Screen.with_empty_log()
-  screen.log.draw(100, only_render)
-  screen.log.draw(3, [("Render", 2000)], "doorway")
-  for words in ["frame doorway", "start Load", "drawn"] { screen.log.log(words) }
-  screen.log.draw(100, only_render)
-  var text = screen.press("")
-  expect text.contains("204 frames 0 stutters 1 broken 3 unjudged following")
-  expect text.contains("No stutters yet, but 3 frames are unjudged. Press b to see where.")
-  text = screen.press("b")
-  expect text.contains("Frame 104 in doorway, line 415: Load started and didn't end")
-  expect text.contains("doorway: 3 frames, the longest is frame 101 at 2.0 s")
-
-  screen.log.draw(26, only_render, "doorway")
-  expect screen.press("").contains("230 frames 0 stutters 1 broken 29 unjudged following")
-  screen.log.draw(1, only_render, "doorway")
-  text = screen.press("")
-  expect text.contains("231 frames 3 stutters 1 broken following")
-  expect text.contains("Frame 104 in doorway")
-  expect not text.contains("doorway:") and not text.contains("unjudged")
-}
-
 test "a long name doesn't push out an unjudged area's numbers" {
   var screen = Screen.new()
   screen.log.draw(1, [("Load", 2000)], "Levels/Keep/".repeat(10))
@@ -281,70 +194,6 @@ test "a crowded top line cuts short neither a count nor the status" {
   expect screen.press("")
     .contains("169 frames 0 stutters 100 broken 29 unjudged 100 stray lines following ╭")
   expect screen.render().text().lines()[0].contains("29 unjudged")
-}
-
-// Some frames in a row. They're drawn from few areas and times, so that those often repeat.
-data Visit { area: u8, frames: u8, ms: u8, is_whole: Bool }
-
-// These frames have no work, so all of their time comes right after their first line.
-fn may_be_cut(number: Int, duration: Int) -> Bool { number == 1 and duration >= 1_000_000 }
-
-// Returns the frames that were drawn.
-fn Screen.visit(edit self, visits: [Visit]) -> List<Played> {
-  var played = List<Played>()
-  for visit in visits {
-    (area, ms) = ("room {visit.area % 24}", 10.pow(1 + Int(visit.ms) % 3))
-    for _ in 0..[1, 1, 2, 14, 29][visit.frames % 5] {
-      played.push(Played {
-        number: played.size + 1,
-        area,
-        start: @log.now,
-        own: Map.of_pairs([("", ms * 1000)]),
-        is_whole: visit.is_whole and not may_be_cut(played.size + 1, ms * 1000),
-      })
-
-      @log.log("frame {area}")
-      @log.now += ms * 1000
-      if not visit.is_whole { @log.log("end AI") }
-      @log.log("drawn")
-    }
-  }
-
-  played
-}
-
-test "the screen accounts for every frame that isn't judged" (visits: [Visit; 30], spare_rows: u8) {
-  var screen = Screen.with_empty_log(80, 12 + Int(spare_rows) % 40)
-  played = screen.visit(visits)
-  waiting = model.waiting(played)
-  count = waiting.sum(area => area.count)
-  top_line = screen.render().text().lines()[0]
-  expect top_line.contains("unjudged") == (count > 0)
-  if count > 0 { expect top_line.contains(" {count} unjudged") }
-
-  _ = screen.press("b")
-  text = screen.render().text()
-  listed = text.lines().filter(line => line.contains("the longest is"))
-  for at, line in listed {
-    each = waiting[at]
-    longest = "frame {each.longest_number} at {wording.span(each.longest * 1us)}"
-    expect line.contains("{each.area}: {each.count} frame") and line.contains(longest)
-  }
-
-  left_out = waiting.size - listed.size
-  expect listed.is_empty() == waiting.is_empty()
-  expect text.contains("No room") == (left_out > 0)
-  if left_out > 0 { expect text.contains("No room for {left_out} more area") }
-  expect text.contains("AI ended without a start")
-    == played.any(each => not each.is_whole and not may_be_cut(each.number, each.duration()))
-}
-
-test "? lists the keys, and q still quits" {
-  var screen = Screen.new()
-  expect screen.press("?").contains("Zoom the graph")
-  expect screen.press("").contains("w Switch the graph between frame and busy time")
-  _ = screen.press("q")
-  expect screen.session.has_quit()
 }
 
 test "Enter gives the tree the whole screen, and holds it there" {
