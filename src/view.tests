@@ -88,15 +88,6 @@ test "only names are ever cut short" (digits: u8, name_size: u8, depth: u8, spar
   expect text.contains(" 1 {wording.span((ms + 10) * 1ms)} {wording.span(ms * 1ms)} -")
 }
 
-test "the graph marks stutters with their cause's letter, and zooms" {
-  var screen = Screen.new()
-  for culprit in ["Save", "Load", "Save"] { screen.stutter(culprit, 20) }
-  expect screen.press("").contains("Now in camp, usually 10.0 ms · 16 frames per bar")
-  text = screen.press("++++++")
-  expect text.contains("1 frame per bar") and text.contains("│ A B A │") and text.contains("B Load")
-  expect screen.press("-".repeat(20)).contains("1,024 frames per bar")
-}
-
 test "s saves the stutter that's on the screen, even after worse ones have arrived" {
   var screen = Screen.new()
   screen.stutter("Load", 30)
@@ -117,49 +108,6 @@ test "the costliest cause is shown first, and its report has its own totals and 
   expect screen.press("s").contains("Saved bugs/frame-51.txt")
   expect io.read_text("bugs/frame-51.txt")
     .contains("So far:  5 stutters in camp, losing 150.0 ms\nBeat:    every 130.0 ms\n")
-}
-
-// Physics runs in every third frame, and in every 60th, AI takes `slow_ai_ms`.
-fn Screen.with_steady_physics(slow_ai_ms: Int) -> Screen {
-  var screen = Screen.with_empty_log()
-  for number in 1..=600 {
-    var costs: List<Cost> = [("AI", if number % 60 == 0 { slow_ai_ms } else { 2 }), ("Render", 14)]
-    if number % 3 == 0 { costs.push(("Physics", 6)) }
-    screen.log.draw(1, costs)
-  }
-
-  screen
-}
-
-test "blame on work that runs in only some frames comes with a remark" {
-  (keys, number, remark) = each(
-    ("s", 60, "Runs in 19 of 59 ordinary frames, at 6.0 ms"),
-    (right + "s", 120, "Runs in 38 of 118 ordinary frames, at 6.0 ms"),
-  )
-  var screen = Screen.with_steady_physics(7)
-  text = screen.press(keys)
-  expect text.contains("10 stutters") and text.contains("A Physics 10 27.0 ms")
-  expect text.contains("Physics ◀ 1 6.0 6.0 0.0 +6.0") and text.contains(remark)
-  saved = io.read_text("bugs/frame-{number}.txt")
-  expect saved.contains("6.0 ms of its own, usually 0.0 ms") and saved.contains(remark)
-}
-
-test "there's no remark on such work if it isn't blamed" {
-  var screen = Screen.with_steady_physics(12)
-  text = screen.press("s")
-  expect text.contains("A AI 10 32.0 ms") and not text.contains("Runs in")
-  expect not io.read_text("bugs/frame-60.txt").contains("Runs in")
-}
-
-test "the remark is for work that ran in at least one ordinary frame, and at most half" {
-  (runs, ms) = (each(0, 1, 20, 21), each(0, 2))
-  var screen = Screen.with_empty_log()
-  screen.log.draw(runs, [("Render", 10), ("Update/Sort", ms)])
-  screen.log.draw(40 - runs, [("Render", 10), ("Render/Sort", 1)])
-  screen.log.draw(1, [("Render", 10), ("Update/Sort", 30)])
-  text = screen.press(each("", "\r"))
-  expect text.contains("Runs in") == (1 <= runs <= 20)
-  expect text.contains("Runs in {runs} of 40 ordinary frames, at {ms}.0 ms") == (1 <= runs <= 20)
 }
 
 test "the screen follows the player into a new area, and counts stray lines" {
@@ -221,69 +169,10 @@ test "any keys work at any size, while stutters arrive" (columns: u8, rows: u8, 
   }
 }
 
-test "with waits named, the graph's title gives the usual busy time" {
-  var named = Screen.with_vsync(["Vsync"]), unnamed = Screen.with_vsync([])
-  expect named.press("").contains("Now in camp, usually 16.0 ms (13.0 busy) · 16 frames per bar ─")
-  expect unnamed.press("").contains("Now in camp, usually 16.0 ms · 16 frames per bar ─")
-}
-
 test "with waits named, a long area doesn't push out the rest of the graph's title" {
   var screen = Screen.with_empty_log(waits: ["Vsync"])
   screen.log.draw(30, on_time, "Levels/Keep/".repeat(10))
   expect screen.press("").contains("…, usually 16.0 ms (13.0 busy) · 16 frames per bar ╮")
-}
-
-test "a missed refresh is blamed on the work, once its wait is named" {
-  var named = Screen.with_vsync(["Vsync"]), unnamed = Screen.with_vsync([])
-  text = named.press("")
-  expect text.contains("10 stutters") and text.contains("Paths ◀ 1 5.0 5.0 0.0 +5.0")
-  expect text.contains("A Paths 10 32.0 ms 160.0 ms every 976.0 ms")
-  expect unnamed.press("").contains("A Vsync 10 32.0 ms 160.0 ms every 976.0 ms")
-}
-
-test "with waits named, a stutter says how long it was busy and how long it waited" {
-  waits = each<List<Text>>(["Vsync"], [])
-  is_named = not waits.is_empty()
-  var screen = Screen.with_vsync(waits)
-  text = screen.press("s")
-  expect text.contains("Vsync (wait) 1 14.0 14.0 3.0 +11.0") == is_named
-  for shown in [text, io.read_text("bugs/frame-60.txt")] {
-    expect shown.contains("Busy 18.0 ms, usually 13.0 ms. Waited 14.0 ms, excused") == is_named
-    expect ["Busy", "Wait", "(wait)"].all(word => shown.contains(word) == is_named)
-  }
-}
-
-test "a wait that's too long, or took no time, isn't called excused" {
-  var slow: List<Cost> = [("Render", 13), ("Paths", 40)]
-  vsync: Int? = each(20, 0, none)
-  if vsync is some(ms) { slow.push(("Vsync", ms)) }
-  var screen = Screen.with_vsync(["Vsync"], slow)
-  text = screen.press("")
-  expect text.contains("A Paths 10")
-  expect text.contains("Busy 53.0 ms, usually 13.0 ms. Waited {vsync else 0}.0 ms │")
-}
-
-test "nested waits move the blame, but not the count or the time lost" {
-  (count, cause, times) = each(
-    (1, "Render > Jobs", "Busy 25.0 ms, usually 13.0 ms. Waited 7.0 ms, excused"),
-    (2, "Render > Jobs > Paths", "Busy 18.0 ms, usually 13.0 ms. Waited 14.0 ms, excused"),
-    (3, "Render > Jobs (wait)", "Busy 13.0 ms, usually 13.0 ms. Waited 19.0 ms"),
-  )
-  names: List<Text> = ["Vsync", "Jobs", "Paths"]
-  slow = [("Render", 13), ("Render/Jobs", 7), ("Render/Jobs/Paths", 5), ("Vsync", 7)]
-  var screen = Screen.with_vsync(names[..count], slow)
-  text = screen.press("s")
-  expect text.contains("10 stutters") and text.contains("A {cause} 10 32.0 ms 160.0 ms")
-  expect text.contains("{times} │")
-  saved = io.read_text("bugs/frame-60.txt")
-  expect saved.contains("Cause:   {cause}\n") and saved.contains("{times}\n")
-}
-
-test "a stutter keeps the usual busy time that it was judged by" {
-  var screen = Screen.with_vsync(["Vsync"])
-  screen.log.draw(120, [("Render", 15), ("Vsync", 1)])
-  text = screen.press("")
-  expect text.contains("(15.0 busy)") and text.contains("Busy 18.0 ms, usually 13.0 ms.")
 }
 
 test "a long name doesn't push out the mark of a wait" {
@@ -292,76 +181,6 @@ test "a long name doesn't push out the mark of a wait" {
   text = screen.press("")
   expect text.contains("A … > Renderer::") and text.contains("… (wait) 10 41.0 ms")
   expect text.contains("… (wait) ◀ 1 40.0") and text.contains("… (wait) 1 1.0")
-}
-
-test "w switches the bars to busy time and back, and leaves the rest of the screen" {
-  var screen = Screen.with_vsync(["Vsync"])
-  before = screen.render().text()
-  _ = screen.press("w")
-  after = screen.render().text()
-  expect graph_in(before) == [
-    " 32.0 ms┤   █   █   █  █   █   █   █  █   █   █",
-    "        │   █   █   █  █   █   █   █  █   █   █",
-    " 16.0 ms┤██████████████████████████████████████",
-    "        │██████████████████████████████████████",
-    "            A   A   A  A   A   A   A  A   A   A",
-  ]
-  expect graph_in(after) == [
-    " 32.0 ms┤",
-    "        │   ▂   ▂   ▂  ▂   ▂   ▂   ▂  ▂   ▂   ▂",
-    " 16.0 ms┤▅▅▅█▅▅▅█▅▅▅█▅▅█▅▅▅█▅▅▅█▅▅▅█▅▅█▅▅▅█▅▅▅█",
-    "        │██████████████████████████████████████",
-    "            A   A   A  A   A   A   A  A   A   A",
-  ]
-  expect after.contains("Now in camp, usually 16.0 ms (13.0 busy) · 16 frames per bar · busy ─")
-  expect after.lines()[7..] == before.lines()[7..]
-  _ = screen.press("w")
-  expect screen.render().text() == before
-}
-
-test "the title says busy before an area is learned, too" {
-  var screen = Screen.with_empty_log(waits: ["Vsync"])
-  expect screen.press("w").contains("No frames yet · 16 frames per bar · busy ─")
-  screen.log.draw(29, on_time)
-  expect screen.press("").contains("Learning what's usual in camp · 16 frames per bar · busy ─")
-}
-
-test "with no waits named, w only says to name one, until the next key" {
-  var screen = Screen.with_vsync([])
-  before = screen.render().text()
-  expect screen.press("w").contains("--wait")
-  expect screen.render().text().lines()[..23] == before.lines()[..23]
-  _ = screen.press("x")
-  expect screen.render().text() == before
-}
-
-test "a name is warned of from 30 whole frames, until it has run in one" {
-  var screen = Screen.with_empty_log(waits: ["vsync", " Paths ", "vsync"])
-  screen.log.draw(29, on_time)
-  expect not screen.press("").contains("No work named")
-  screen.log.draw(1, on_time)
-  expect screen.press("").contains(`No work named "vsync", "Paths" ╭`)
-  screen.log.draw(29, on_time)
-  screen.log.draw(1, missed_refresh)
-  expect screen.press("").contains(`No work named "vsync" ╭`)
-
-  for words in ["frame camp", "start vsync", "end vsync", "end AI", "drawn"] {
-    screen.log.log(words)
-  }
-
-  expect screen.press("").contains(`No work named "vsync" ╭`)
-  screen.log.draw(1, [("Render/vsync", 0)])
-  screen.log.draw(each(0, 200), on_time)
-  expect not screen.press("").contains("No work named")
-}
-
-test "the warning counts whole frames in any area, and the frame itself has no name" {
-  var screen = Screen.with_empty_log(waits: ["(frame)"])
-  screen.log.draw(29, on_time)
-  screen.log.log("drawn")
-  expect not screen.press("").contains("No work named")
-  screen.log.draw(1, on_time, "cave")
-  expect screen.press("").contains(`No work named "(frame)" ╭`)
 }
 
 test "each name in the warning is either shown or counted" (

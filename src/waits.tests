@@ -1,4 +1,9 @@
-import ./samples { frame_of }
+import io
+import system { FakeDisk, FakeLog }
+import ./samples { Cost, frame_of }
+import ./screen { Screen }
+
+with Fs, Disk, FileInfo, FileControl = FakeDisk.new(), Log = FakeLog.new()
 
 // Returns the busy and the waiting time.
 fn split(whole: Frame, names: [Text]) -> (Int, Int) {
@@ -24,4 +29,57 @@ test "what runs inside a wait is busy, unless it's named too" {
 
 test "the frame itself is never a wait, though work that has its name can be" {
   expect split(frame_of([("(frame)", 3), ("", 7)], unit: 1us), ["(frame)"]) == (7, 3)
+}
+
+test "a missed refresh is blamed on the work, once its wait is named" {
+  var named = Screen.with_vsync(["Vsync"]), unnamed = Screen.with_vsync([])
+  text = named.press("")
+  expect text.contains("10 stutters") and text.contains("Paths ◀ 1 5.0 5.0 0.0 +5.0")
+  expect text.contains("A Paths 10 32.0 ms 160.0 ms every 976.0 ms")
+  expect unnamed.press("").contains("A Vsync 10 32.0 ms 160.0 ms every 976.0 ms")
+}
+
+test "with waits named, a stutter says how long it was busy and how long it waited" {
+  waits = each<List<Text>>(["Vsync"], [])
+  is_named = not waits.is_empty()
+  var screen = Screen.with_vsync(waits)
+  text = screen.press("s")
+  expect text.contains("Vsync (wait) 1 14.0 14.0 3.0 +11.0") == is_named
+  for shown in [text, io.read_text("bugs/frame-60.txt")] {
+    expect shown.contains("Busy 18.0 ms, usually 13.0 ms. Waited 14.0 ms, excused") == is_named
+    expect ["Busy", "Wait", "(wait)"].all(word => shown.contains(word) == is_named)
+  }
+}
+
+test "a wait that's too long, or took no time, isn't called excused" {
+  var slow: List<Cost> = [("Render", 13), ("Paths", 40)]
+  vsync: Int? = each(20, 0, none)
+  if vsync is some(ms) { slow.push(("Vsync", ms)) }
+  var screen = Screen.with_vsync(["Vsync"], slow)
+  text = screen.press("")
+  expect text.contains("A Paths 10")
+  expect text.contains("Busy 53.0 ms, usually 13.0 ms. Waited {vsync else 0}.0 ms │")
+}
+
+test "nested waits move the blame, but not the count or the time lost" {
+  (count, cause, times) = each(
+    (1, "Render > Jobs", "Busy 25.0 ms, usually 13.0 ms. Waited 7.0 ms, excused"),
+    (2, "Render > Jobs > Paths", "Busy 18.0 ms, usually 13.0 ms. Waited 14.0 ms, excused"),
+    (3, "Render > Jobs (wait)", "Busy 13.0 ms, usually 13.0 ms. Waited 19.0 ms"),
+  )
+  names: List<Text> = ["Vsync", "Jobs", "Paths"]
+  slow = [("Render", 13), ("Render/Jobs", 7), ("Render/Jobs/Paths", 5), ("Vsync", 7)]
+  var screen = Screen.with_vsync(names[..count], slow)
+  text = screen.press("s")
+  expect text.contains("10 stutters") and text.contains("A {cause} 10 32.0 ms 160.0 ms")
+  expect text.contains("{times} │")
+  saved = io.read_text("bugs/frame-60.txt")
+  expect saved.contains("Cause:   {cause}\n") and saved.contains("{times}\n")
+}
+
+test "a stutter keeps the usual busy time that it was judged by" {
+  var screen = Screen.with_vsync(["Vsync"])
+  screen.log.draw(120, [("Render", 15), ("Vsync", 1)])
+  text = screen.press("")
+  expect text.contains("(15.0 busy)") and text.contains("Busy 18.0 ms, usually 13.0 ms.")
 }
