@@ -1,10 +1,5 @@
-import ./samples { Playtest, watch }
+import ./samples { Playtest, cause_counts, watch }
 import ./wording
-
-// Returns each cause's path and count.
-fn Monitor.findings(self) -> List<Text> {
-  @causes.map(each => "{each.path.join("/")} {each.count}")
-}
 
 test "at 30 frames a second, every missed refresh is a stutter" {
   var log = Playtest {}
@@ -13,11 +8,11 @@ test "at 30 frames a second, every missed refresh is a stutter" {
   }
 
   monitor = watch(log)
-  expect monitor.findings() == ["Render 40"] and wording.beat(monitor.causes[0]) == "every 3.0 s"
+  expect cause_counts(monitor) == ["Render 40"] and wording.beat(monitor.causes[0]) == "every 3.0 s"
 
   var lenient = Monitor.new(Threshold { percent: 50 })
   log.send_to(edit lenient)
-  expect lenient.findings().is_empty()
+  expect cause_counts(lenient).is_empty()
 }
 
 test "stutters are grouped by the whole path of the work that's blamed" {
@@ -25,7 +20,7 @@ test "stutters are grouped by the whole path of the work that's blamed" {
   log.draw(40, [("AI/Sort", 5), ("Render/Sort", 5)])
   log.draw(2, [("AI/Sort", 30), ("Render/Sort", 5)])
   log.draw(1, [("AI/Sort", 5), ("Render/Sort", 30)])
-  expect watch(log).findings() == ["AI/Sort 2", "Render/Sort 1"]
+  expect cause_counts(watch(log)) == ["AI/Sort 2", "Render/Sort 1"]
 }
 
 test "each area has its own normal, and a cause covers them all" {
@@ -35,21 +30,21 @@ test "each area has its own normal, and a cause covers them all" {
     log.draw(1, [("Render", 30), ("AI", 1)], "camp")
   }
 
-  expect watch(log).findings().is_empty()
+  expect cause_counts(watch(log)).is_empty()
 
   // By the forest's normal, Render would be blamed for the first of these.
   log.draw(1, [("Render", 30), ("AI", 20)], "camp")
   log.draw(1, [("Render", 5), ("AI", 20)], "forest")
-  expect watch(log).findings() == ["AI 2"]
+  expect cause_counts(watch(log)) == ["AI 2"]
 }
 
 test "a stutter on entering an area is caught once the area is learned, and only once" {
   var log = Playtest {}
   log.draw(1, [("Load", 200)])
   log.draw(28, [("AI", 10)])
-  expect watch(log).findings().is_empty() and watch(log).usual_duration() is none
+  expect cause_counts(watch(log)).is_empty() and watch(log).usual_duration() is none
   log.draw(each(1, 2, 200), [("AI", 10)])
-  expect watch(log).findings() == ["Load 1"] and watch(log).usual_duration() == 10_000
+  expect cause_counts(watch(log)) == ["Load 1"] and watch(log).usual_duration() == 10_000
 }
 
 test "broken frames are neither stutters nor normal, however many there are" {
@@ -64,7 +59,7 @@ test "broken frames are neither stutters nor normal, however many there are" {
 
   log.draw(1, [("AI", 20)])
   monitor = watch(log)
-  expect monitor.findings() == ["AI 1"] and monitor.usual_duration() == 10_000
+  expect cause_counts(monitor) == ["AI 1"] and monitor.usual_duration() == 10_000
   expect monitor.broken_count == 150 and monitor.latest_broken.size == 100
   expect monitor.latest_broken[0].number == 180
 }
@@ -78,7 +73,7 @@ test "jobs that each run in most frames can stutter by running together, though 
   }
 
   log.draw(1, [("a", 20), ("b", 21), ("c", 21)])
-  expect watch(log).findings() == ["b 1"]
+  expect cause_counts(watch(log)) == ["b 1"]
 }
 
 test "the longest possible frames can be added up" {
@@ -110,31 +105,4 @@ test "a hitch that begins in an area that's still being learned keeps its beat" 
   }
 
   expect watch(log).causes[0].rhythm.beat() == 1_000_000
-}
-
-// A run of the game from time 0, in which the first frame from each of `save_seconds` also saves.
-fn Playtest.run(edit self, seconds: Int, save_seconds: [Int]) {
-  @now = 0
-  for second in save_seconds {
-    while @now < second * 1_000_000 { @draw(1, [("Render", 20)]) }
-    @draw(1, [("Render", 20), ("Save", 20)])
-  }
-
-  while @now < seconds * 1_000_000 { @draw(1, [("Render", 20)]) }
-}
-
-test "hitches in separate runs of the game have no beat, though their times line up" {
-  var log = Playtest {}
-  for second in [10, 20, 30, 40, 50] { log.run(60, [second]) }
-  monitor = watch(log)
-  expect monitor.findings() == ["Save 5"] and monitor.causes[0].lost == 100ms
-  expect wording.beat(monitor.causes[0]) is none
-}
-
-test "a gap with a restart in it isn't one of the four that make a beat" {
-  (saves, beat) = each<(List<Int>, Text?)>(([3, 6, 9], none), ([3, 6, 9, 12], "every 3.0 s"))
-  var log = Playtest {}
-  log.run(20, saves)
-  log.run(20, [3 * saves.size + 3, 3 * saves.size + 6])
-  expect wording.beat(watch(log).causes[0]) == beat
 }

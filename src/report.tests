@@ -1,6 +1,7 @@
 import system { FakeDisk, FakeLog }
 import tasks
 import ./samples { frame_of, stutter_of }
+import ./screen { Screen, left, right }
 
 with Fs, Disk, FileInfo, FileControl = FakeDisk.new(), Log = FakeLog.new()
 
@@ -66,4 +67,33 @@ test "monitors that save the same frame at once each get their own file" {
   paths = tasks.map_index(3, at => save("bugs", 7, "report {at}"))
   expect paths.map(path => io.read_text(path)) == ["report 0", "report 1", "report 2"]
   expect io.read_text("bugs/frame-7.txt") == "yesterday's"
+}
+
+test "s saves the stutter that's on the screen, even after worse ones have arrived" {
+  var screen = Screen.new()
+  screen.stutter("Load", 30)
+  screen.stutter("Load", 20)
+  expect screen.press(right).contains("Frame 51")
+  for _ in 0..10 { screen.stutter("Load", 40) }
+  expect screen.press("s").contains("Saved bugs/frame-51.txt")
+  expect io.read_text("bugs/frame-51.txt").starts_with("Frame 51 in camp took 30.0 ms")
+  expect screen.press("s").contains("Saved bugs/frame-51-2.txt")
+  expect not screen.press(left).contains("Saved")
+}
+
+test "the costliest cause is shown first, and its report has its own totals and beat" {
+  var screen = Screen.new()
+  screen.stutter("Save", 90)
+  for _ in 0..5 { screen.stutter("Load", 30) }
+  expect screen.press("").contains("1/5 · Frame 51")
+  expect screen.press("s").contains("Saved bugs/frame-51.txt")
+  expect io.read_text("bugs/frame-51.txt")
+    .contains("So far:  5 stutters in camp, losing 150.0 ms\nBeat:    every 130.0 ms\n")
+}
+
+test "a save that fails says so" {
+  var screen = Screen.new()
+  screen.stutter("Load", 30)
+  Fs.free_bytes = 0
+  expect screen.press("s").contains("Not saved") and not io.exists("bugs/frame-41.txt")
 }

@@ -108,3 +108,8 @@ pub fn watch(take log: Playtest) -> Monitor {
   log.send_to(edit monitor)
   monitor
 }
+
+// Returns each cause's path and count.
+pub fn cause_counts(watcher: Monitor) -> List<Text> {
+  watcher.causes.map(each => "{each.path.join("/")} {each.count}")
+}
