@@ -47,6 +47,12 @@ test "Enter gives the tree the whole screen, and holds it there" {
   expect screen.press(up).contains("Frame 51")
 }
 
+test "Tab gives the tree the focus, and after Enter twice the causes have it again" {
+  (keys, title) = each(("\t", "Frame 50 "), ("\t\r\r", "Frame 120 "))
+  var screen = Screen.with_two_causes()
+  expect screen.press(keys + down).contains(title)
+}
+
 test "any keys work at any size, while stutters arrive" (columns: u8, rows: u8, choices: [u8; 12]) {
   var screen = Screen.new(Int(columns) / 2, Int(rows) / 6, each<List<Text>>([], ["Step", "Typo"]))
   for choice in choices {

@@ -28,6 +28,17 @@ test "a gap may skip two turns, but not three" {
   expect beat_of([0, 1000, 2000, 3000, 7000]) is none
 }
 
+test "a beat that's skipped more often than not is missed" {
+  (saves, beat) =
+    each(([3, 6, 12, 18, 21, 27, 33], "-"), ([3, 6, 9, 15, 18, 21, 27], "every 3.0 s"))
+  var screen = Screen.with_empty_log()
+  screen.log.play_from_zero(40, saves)
+  screen.log.draw(7, [("Render", 20)])
+  text = screen.press("")
+  expect text.contains("2,000 frames 7 stutters")
+  expect text.contains("A Save 7 40.0 ms 140.0 ms {beat} │")
+}
+
 test "three quarters of the gaps have to keep the beat" {
   expect beat_of([0, 1500, 3000, 4000, 5000, 6000, 7000, 8000, 9000]) == 1000
   expect beat_of([0, 1500, 3000, 4000, 5000, 6000, 7000, 8000]) is none

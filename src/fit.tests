@@ -1,5 +1,5 @@
 // Names that are too long for the screen.
-import ./samples { on_time }
+import ./samples { on_time, only_render }
 import ./screen { Screen }
 import ./wording
 
@@ -53,4 +53,14 @@ test "with waits named, a long area doesn't push out the rest of the graph's tit
   var screen = Screen.with_empty_log(waits: ["Vsync"])
   screen.log.draw(30, on_time, "Levels/Keep/".repeat(10))
   expect screen.press("").contains("…, usually 16.0 ms (13.0 busy) · 16 frames per bar ╮")
+}
+
+test "a long area fills the graph's title, unless waits are named" {
+  (waits, title) = each<(List<Text>, Text)>(
+    ([], "{"x".repeat(68)}…"),
+    (["Render"], "{"x".repeat(20)}…, usually 16.0 ms (0.0 busy) · 16 frames per bar"),
+  )
+  var screen = Screen.with_empty_log(waits: waits)
+  screen.log.draw(40, only_render, "x".repeat(100))
+  expect screen.render().text().lines()[1] == "╭ Now in {title} ╮"
 }

@@ -2,7 +2,7 @@ import system { FakeDisk }
 import tasks
 import ./frame { Flaw }
 import ./report
-import ./samples { Playtest }
+import ./samples { Playtest, only_render }
 
 with Fs, Disk, FileInfo, FileControl = FakeDisk.new()
 
@@ -100,7 +100,7 @@ test "a log that's written afresh is read from its start, whether it's shorter o
 
 test "a log that's emptied while the game keeps its place loses no frame" {
   var follower = Follower.new("game.log"), watcher = Monitor.new(), log = Playtest {}
-  log.draw(100, [("Render", 16)])
+  log.draw(100, only_render)
   for hole in [0, 600_000] {
     Fs.write_file("game.log", "\0".repeat(hole) + log.text)
     follower.catch_up(edit watcher)
@@ -277,14 +277,24 @@ fn counts(watcher: Monitor) -> (Int, Int, Int) {
 
 test "a cut in the time of a frame line breaks that frame, and makes up no freeze" {
   var log = Playtest { now: 600_000_000 }
-  log.draw(100, [("Render", 16)])
+  log.draw(100, only_render)
   at = log.text.size + "601".size
-  log.draw(100, [("Render", 16)])
+  log.draw(100, only_render)
   watcher = watch_across(each(Cut.all), log.text, at)
   expect counts(watcher) == (200, 0, 1) and watcher.latest_broken[0].number == 101
 
   started_afterwards = watch(io.read_text("game.log"))
   expect counts(started_afterwards) == (100, 0, 1)
+}
+
+test "a frame that's cut in two counts as two broken frames, so later numbers are one higher" {
+  var log = Playtest {}
+  log.stutter(only_render, ("Paths", 40), frames_before: 149, frames_after: 50)
+  last_read = "1600000 start Render\n"
+  at = log.text.cut_text(last_read).0.size + last_read.size
+  watcher = watch_across(each(Cut.all), log.text, at)
+  expect counts(watcher) == (201, 1, 2) and watcher.stray_lines() == 1
+  expect findings(watcher) == ["Paths 151"]
 }
 
 // The game's clock is at least one second, and has up to 16 digits.
@@ -319,7 +329,7 @@ test "a longer copy of the log isn't counted again" {
   rename_over_log(each(log.text, in_frame_100))
   follower.catch_up(edit watcher)
   for more in [100, 100, 0] {
-    log.draw(more, [("Render", 16)])
+    log.draw(more, only_render)
     rename_over_log(log.text)
     follower.catch_up(edit watcher)
   }
@@ -333,7 +343,7 @@ test "a longer copy of the log isn't counted again" {
 
 test "a replacement is a new log if it differs, or if it's seen shorter" {
   var other = Playtest { now: 5_000_000 }
-  other.draw(300, [("Render", 16)])
+  other.draw(300, only_render)
   first = Playtest.with_two_causes().text
   (second, third, expected) = each(
     (other.text[..], other.text, (500, 4, 0)),

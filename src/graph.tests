@@ -50,6 +50,14 @@ test "the graph marks stutters with their cause's letter, and zooms" {
   expect screen.press("-".repeat(20)).contains("1,024 frames per bar")
 }
 
+test "= zooms in as + does, and the graph's keys do nothing while it's hidden" {
+  var screen = Screen.with_two_causes(["Save"])
+  expect screen.press(each("=", "+")).contains(" 8 frames per bar ─")
+  before = graph_in(screen.render().text())
+  expect screen.press("\r+w\r").contains(" 8 frames per bar ─")
+  expect graph_in(screen.render().text()) == before
+}
+
 test "with waits named, the graph's title gives the usual busy time" {
   var named = Screen.with_vsync(["Vsync"]), unnamed = Screen.with_vsync([])
   expect named.press("").contains("Now in camp, usually 16.0 ms (13.0 busy) · 16 frames per bar ─")

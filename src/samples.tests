@@ -84,6 +84,18 @@ pub fn Playtest.stutter(
   @draw(frames_after, ordinary, area)
 }
 
+// Restarts the game's clock, and plays for `seconds`. The first frame from each of `save_seconds`
+// also saves.
+pub fn Playtest.play_from_zero(edit self, seconds: Int, save_seconds: [Int]) {
+  @now = 0
+  for second in save_seconds {
+    while @now < second * 1_000_000 { @draw(1, [("Render", 20)]) }
+    @draw(1, [("Render", 20), ("Save", 20)])
+  }
+
+  while @now < seconds * 1_000_000 { @draw(1, [("Render", 20)]) }
+}
+
 // Of 200 frames, Paths stutters in frames 50 and 100, and Save in 120 and 150.
 pub fn Playtest.with_two_causes() -> Playtest {
   var log = Playtest {}

@@ -1,6 +1,6 @@
 // The top line, the warning below it and the list of causes. Other parts of the screen are tested
 // with their topics.
-import ./samples { on_time }
+import ./samples { on_time, only_render }
 import ./screen { Screen }
 
 test "the screen follows the player into a new area, and counts stray lines" {
@@ -11,6 +11,19 @@ test "the screen follows the player into a new area, and counts stray lines" {
   screen.log.draw(1, [("Render", 20)], "cave")
   text = screen.press("")
   expect text.contains("Now in cave, usually 20.0 ms") and text.contains("1 stray line")
+}
+
+test "neither a pause between frames nor an unfinished frame is shown" {
+  var screen = Screen.with_empty_log()
+  screen.log.draw(100, only_render)
+  screen.log.now += 500_000
+  screen.log.draw(100, only_render)
+  screen.log.text.add("3700000 frame camp\n3700000 start Paths\n")
+  expect screen.press("").contains("200 frames 0 stutters following")
+
+  screen.log.text.add("8700000 end Paths\n8700000 drawn\n")
+  text = screen.press("")
+  expect text.contains("Frame 201 in camp took 5000.0 ms") and text.contains("Paths ◀")
 }
 
 test "a crowded top line cuts short neither a count nor the status" {
@@ -52,6 +65,17 @@ test "causes are listed by the time that they lost, with their beats" {
   expect text.contains("6 stutters")
   (_, below) = text.cut_text("Update > AI 5 40.0 ms 150.0 ms every 130.0 ms")
   expect below is some(rest) and rest.contains("Save 1 100.0 ms 90.0 ms -")
+}
+
+test "the top line's counts have thousands commas, and a cause's count has none" {
+  var screen = Screen.with_empty_log()
+  for _ in 0..1200 {
+    screen.log.stutter(only_render, ("Paths", 20), frames_before: 9)
+  }
+
+  text = screen.press("")
+  expect text.contains("12,000 frames 1,200 stutters")
+  expect text.contains("A Paths 1200 36.0 ms 24.0 s every 180.0 ms")
 }
 
 test "a long path keeps its innermost names" {

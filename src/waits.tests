@@ -1,6 +1,6 @@
 import io
 import system { FakeDisk, FakeLog }
-import ./samples { Cost, frame_of }
+import ./samples { Cost, frame_of, only_render }
 import ./screen { Screen }
 
 with Fs, Disk, FileInfo, FileControl = FakeDisk.new(), Log = FakeLog.new()
@@ -59,6 +59,16 @@ test "a wait that's too long, or took no time, isn't called excused" {
   text = screen.press("")
   expect text.contains("A Paths 10")
   expect text.contains("Busy 53.0 ms, usually 13.0 ms. Waited {vsync else 0}.0 ms │")
+}
+
+test "in a game that's always busy, a microsecond of jitter excuses a short stall" {
+  (render, cause, ending) = each((16_001, "Render", ", excused"), (16_000, "Driver (wait)", ""))
+  var screen = Screen.with_empty_log(waits: ["Driver"])
+  screen.log.draw(100, only_render)
+  screen.log.draw(1, [("Render", render), ("Driver", 15_000)], unit: 1us)
+  text = screen.press("")
+  expect text.contains("A {cause} 1 ")
+  expect text.contains("Busy 16.0 ms, usually 16.0 ms. Waited 15.0 ms{ending} │")
 }
 
 test "nested waits move the blame, but not the count or the time lost" {
