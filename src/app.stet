@@ -1,6 +1,5 @@
 // What the user is looking at. This module knows nothing about widgets or about files.
 import ./cause { CauseId }
-import ./display { Display, time_to_react }
 import ./monitor { Monitor }
 import ./stutter { Stutter }
 import ./timeline { Measure }
@@ -37,24 +36,15 @@ pub type App {
 
   // It holds a copy of the stutter, so that worse ones can't take it away while it's being read.
   choice: Choice? = none,
-
-  // The `Display.time` when the costliest stutter last changed, until the user has had time to
-  // react.
-  changed_at: MonotonicTime? = none,
 }
 
 pub fn App.new(log_name: Str, take report_folder: Path, take monitor: Monitor) -> App {
   App { log_name, report_folder, monitor }
 }
 
-// Call this regularly. `add_lines` gives the monitor whatever is new in the log.
+// `add_lines` gives the monitor whatever is new in the log.
 pub fn App.read_log(edit self, add_lines: fn(edit Monitor) -> Status) {
-  // Keys wait while lines are added, so that time isn't counted until the next call.
-  if @changed_at is some(time) and Display.time() - time >= time_to_react { @changed_at = none }
-
-  before = @costliest()?.example.number()
   @status = add_lines(edit @monitor)
-  if @costliest()?.example.number() != before { @changed_at = Display.time() }
 }
 
 pub fn App.zoom_in(edit self) { @frames_per_bar = max(@frames_per_bar / 2, 1) }
@@ -80,12 +70,22 @@ pub fn App.ranking(self) -> List<CauseId> {
 pub fn App.shown(self) -> Choice? { @choice else @costliest() }
 
 // The worst stutter of whichever cause is ranked first.
-fn App.costliest(self) -> Choice? {
-  @example_of(try @monitor.causes.find_min_by(cause => -cause.lost), 0)
+fn App.costliest(self) -> Choice? { @example_of(try @costliest_cause(), 0) }
+
+fn App.costliest_cause(self) -> CauseId? { @monitor.causes.find_min_by(cause => -cause.lost) }
+
+// These two give a stutter's frame number without copying the stutter.
+pub fn App.shown_number(self) -> Size? {
+  claim result == @shown()?.example.number()
+
+  @choice?.example.number() else @costliest_number()
 }
 
-// Whether the stutter that's shown has only just come onto the screen, without being chosen.
-pub fn App.has_just_changed(self) -> Bool { @choice is none and @changed_at is not none }
+pub fn App.costliest_number(self) -> Size? {
+  @monitor.causes[try @costliest_cause()].worst.examples[0].number()
+}
+
+pub fn App.has_choice(self) -> Bool { @choice is not none }
 
 fn App.example_of(self, cause: CauseId, rank: Int) -> Choice? {
   Choice { cause, example: try @monitor.causes[cause].worst.examples.get(rank) }
@@ -116,7 +116,7 @@ pub fn App.choose_latest(edit self) {
       and shown.cause == latest.cause
       and shown.tree_row is none
       and @rank_of(shown) is not none
-      and not @has_just_changed()
+      and @has_choice()
   } else {
     identical(@choice, old @choice)
   }

@@ -9,9 +9,9 @@ import extra/term_ui as ui
 import ./app { App }
 import ./baseline { Percent, Threshold }
 import ./demo { Game }
-import ./display { Watched }
 import ./follower { Follower }
 import ./monitor { Monitor }
+import ./sight { Sight, TimedTerminal }
 import ./source { Source }
 import ./view
 import ./waits { Waits }
@@ -54,12 +54,13 @@ fn run_on_screen(options: Options) -> ui.Ending {
   var state = App.new(options.log?.text() else "demo", reports, watcher)
   (ending, received) = terminal.full_screen(
     time_to_stop,
-    screen => with ScreenIo = screen.io(), ScreenIo = Watched {} {
+    screen => with ScreenIo = screen.io(), ScreenIo = TimedTerminal {} {
       // `ui.run` would copy every baseline for each key and each poll.
       ui.run_without_undo(
         ui.Options { uses_alt: false },
         (edit provider) => with ui.View = edit provider {
           input.keep_reading(edit state)
+          Sight.begin_view(state.shown_number())
           view.show(edit state)
         },
       )

@@ -1,9 +1,7 @@
 // The view, running with no terminal, for the tests of each topic.
-import tasks
 import extra/term_ui as ui
 import extra/tui
 import ./app { App }
-import ./display
 import ./monitor { Monitor }
 import ./samples { Cost, Playtest, missed_refresh, on_time }
 import ./view
@@ -56,7 +54,7 @@ pub fn Screen.stutter(edit self, culprit: Str, ms: Int) {
   @log.stutter(ordinary, (culprit, ms), frames_after: 9)
 }
 
-// The user has had time to see whatever was in the log.
+// Reads the log first. `Sight` is told nothing, so whatever is shown counts as seen.
 pub fn Screen.render(edit self) -> tui.Frame {
   edit state = @state
   state.read_log((edit watcher) => {
@@ -64,8 +62,6 @@ pub fn Screen.render(edit self) -> tui.Frame {
     :following
   })
 
-  _ = tasks.sleep(display.time_to_react)
-  state.read_log(_ => :following)
   @session.render((edit provider) => with ui.View = edit provider { view.show(edit state) })
 }
 

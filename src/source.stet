@@ -4,6 +4,7 @@ import ./app { App, Status }
 import ./demo { Game }
 import ./follower { Follower }
 import ./monitor { Monitor }
+import ./sight { Sight }
 
 const poll_interval = 50ms
 
@@ -15,10 +16,13 @@ pub type Source = log(Follower) | demo(Game)
 // Call this in each pass of the view.
 pub fn Source.keep_reading(edit self, edit state: App) {
   if ui.every("read", if state.status is :catching_up { 1ms } else { poll_interval }) {
+    Sight.begin_log_read()
     state.read_log((edit watcher) => match edit self {
       :log(log) => read_log(edit log, edit watcher)
       :demo(game) => play_demo(edit game, edit watcher)
     })
+
+    Sight.end_log_read(state.costliest_number())
   }
 }
 

@@ -4,10 +4,10 @@ import extra/tui { Style }
 import ./app { App, Choice, Notice }
 import ./cause { CauseId }
 import ./dialogs
-import ./display { Display }
 import ./event { Micros }
 import ./graph
 import ./report
+import ./sight { Sight }
 import ./stutter { Stutter }
 import ./tree
 import ./wording
@@ -186,8 +186,6 @@ fn fit_between(before: Str, name: Str, after: Str, columns: Int) -> Text {
 
 fn stutter_browser(edit state: App) {
   shown = state.shown() else return empty_cause_list(state.monitor.unjudged_count)
-  Display.set_next(shown.example.number())
-
   ui.with_size((_, rows) => {
     if not state.is_tree_enlarged {
       cause_list(edit state, shown, (rows / 4).clamp(1, max_cause_rows))
@@ -214,13 +212,15 @@ fn empty_cause_list(unjudged_count: Size) {
 }
 
 fn save(edit state: App, shown: Choice) -> Notice {
-  if Display.was_frozen_without(shown.example.number()) {
-    return :not_saved("the terminal had stalled before it showed this stutter.")
-  }
-
-  if state.has_just_changed() {
-    state.choose_shown()
-    return :not_saved("this stutter had only just appeared. Press s again to save it.")
+  match Sight.doubt(shown.example.number(), is_chosen: state.has_choice()) {
+    none => {}
+    some(:terminal_stalled) => {
+      return :not_saved("the terminal had stalled before it showed this stutter.")
+    }
+    some(:just_appeared) => {
+      state.choose_shown()
+      return :not_saved("this stutter had only just appeared. Press s again to save it.")
+    }
   }
 
   contents = report.text(state.log_name, state.monitor.causes[shown.cause], shown.example)
