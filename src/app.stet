@@ -14,8 +14,9 @@ pub data Choice {
   example: Stutter,
   tree_row: Size? = none,  // Without one, the cursor is on the work that's blamed.
 
-  // A stutter that the user jumped to, if it isn't among the cause's worst. It comes after them.
-  extra: Stutter? = none,
+  // A stutter that the user jumped to, if it isn't among the cause's ten worst. It comes after
+  // them.
+  eleventh: Stutter? = none,
 }
 
 // The answer to the latest key.
@@ -92,13 +93,13 @@ fn App.example_of(self, cause: CauseId, rank: Int) -> Choice? {
 }
 
 pub fn App.example_count(self, shown: Choice) -> Int {
-  @monitor.causes[shown.cause].worst.examples.size + Int(shown.extra is not none)
+  @monitor.causes[shown.cause].worst.examples.size + Int(shown.eleventh is not none)
 }
 
 // The position of a stutter among its cause's examples, or none if worse ones have pushed it out.
 pub fn App.rank_of(self, shown: Choice) -> Int? {
   examples = @monitor.causes[shown.cause].worst.examples
-  if shown.extra?.number() == shown.example.number() { return examples.size }
+  if shown.eleventh?.number() == shown.example.number() { return examples.size }
 
   examples.find_where(kept => kept.number() == shown.example.number())
 }
@@ -123,7 +124,7 @@ pub fn App.choose_latest(edit self) {
 
   latest = @monitor.latest_stutter else return
   var chosen = Choice { cause: latest.cause, example: latest.found }
-  if @rank_of(chosen) is none { chosen.extra = latest.found }
+  if @rank_of(chosen) is none { chosen.eleventh = latest.found }
   @choice = chosen
 }
 
@@ -146,8 +147,8 @@ pub fn App.step_example(edit self, step: Int) {
   shown = @shown() else return
   worst = @monitor.causes[shown.cause].worst.examples
 
-  // One that has been pushed out lies between the last of the worst and any extra one.
+  // One that has been pushed out lies between the last of the worst and any eleventh.
   from = @rank_of(shown) else if step < 0 { worst.size } else { worst.size - 1 }
-  next: Stutter? = if from + step == worst.size { shown.extra } else { worst.get(from + step) }
+  next: Stutter? = if from + step == worst.size { shown.eleventh } else { worst.get(from + step) }
   @choice = if next is some(example) { Choice { ..shown, example, tree_row: none } } else { shown }
 }

@@ -121,7 +121,7 @@ test "a latest stutter that isn't among the ten worst comes after them, and disp
   expect screen.press(each(escape, down + up)).contains("1/10 · Frame 51 ")
 }
 
-test "the extra example stays last when a worse stutter arrives, until l finds that one" {
+test "the eleventh example stays last when a worse stutter arrives, until l finds that one" {
   (key, title) = each((left, "10/11 · Frame 131 "), (right, "11/11 · Frame 151 "))
   var screen = Screen.with_eleven_loads()
   expect screen.press("l" + left).contains("10/11 · Frame 141 ")

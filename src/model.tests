@@ -67,13 +67,13 @@ pub fn stutters(playtest: [Played], percent: Int, extra: Int, waits: [Text]) -> 
 
 pub fn latest_of(all: [Example]) -> Example? { all.sorted_by(each => each.number).last() }
 
-pub data Waiting { area: Text, count: Int, longest: Int, longest_number: Int }
+pub data Unjudged { area: Text, count: Int, longest: Int, longest_number: Int }
 
 // Returns the areas whose frames haven't been judged, in the order in which they're listed.
-pub fn waiting(playtest: [Played]) -> List<Waiting> {
+pub fn unjudged(playtest: [Played]) -> List<Unjudged> {
   longest_first = playtest.filter(each => each.is_whole).sorted_by(each => -each.duration())
   areas = longest_first.group_by(each => each.area).map((area, here) => {
-    Waiting { area, count: here.size, longest: here[0].duration(), longest_number: here[0].number }
+    Unjudged { area, count: here.size, longest: here[0].duration(), longest_number: here[0].number }
   })
 
   areas.filter(each => each.count < 30)

@@ -3,7 +3,7 @@ import random
 import ./app { App }
 import ./baseline { Threshold }
 import ./cause { Cause }
-import ./model { Cost, Example, Finding, Played, Waiting }
+import ./model { Cost, Example, Finding, Played, Unjudged }
 import ./monitor { Monitor, UnjudgedArea }
 import ./report
 import ./samples { Playtest }
@@ -152,9 +152,9 @@ fn findings_of(watcher: Monitor) -> List<Finding> {
   })
 }
 
-fn waiting_of(area: UnjudgedArea) -> Waiting {
+fn unjudged_of(area: UnjudgedArea) -> Unjudged {
   UnjudgedArea { name, frame_count, longest, longest_number } = area
-  Waiting { area: name, count: frame_count, longest, longest_number }
+  Unjudged { area: name, count: frame_count, longest, longest_number }
 }
 
 // Returns the stutters and the causes that the monitor and the model agree on.
@@ -186,9 +186,9 @@ fn check_playtest(
   expect watcher.broken_count == broken.size
   expect watcher.latest_broken.map(each => Int(each.number)) == broken.last_items(100).reversed()
 
-  waiting = model.waiting(game.played)
-  expect watcher.unjudged_count == waiting.sum(area => area.count)
-  expect watcher.unjudged_areas().map(waiting_of) == waiting
+  unjudged = model.unjudged(game.played)
+  expect watcher.unjudged_count == unjudged.sum(area => area.count)
+  expect watcher.unjudged_areas().map(unjudged_of) == unjudged
 
   // The graph shows the verdict on every frame, and not just on the worst.
   blamed = Map.of(stutters, each => (each.number, each.blamed))

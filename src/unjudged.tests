@@ -57,8 +57,8 @@ fn Screen.visit(edit self, visits: [Visit]) -> List<Played> {
 test "the screen accounts for every frame that isn't judged" (visits: [Visit; 30], spare_rows: u8) {
   var screen = Screen.with_empty_log(80, 12 + Int(spare_rows) % 40)
   played = screen.visit(visits)
-  waiting = model.waiting(played)
-  count = waiting.sum(area => area.count)
+  unjudged = model.unjudged(played)
+  count = unjudged.sum(area => area.count)
   top_line = screen.render().text().lines()[0]
   expect top_line.contains("unjudged") == (count > 0)
   if count > 0 { expect top_line.contains(" {count} unjudged") }
@@ -67,13 +67,13 @@ test "the screen accounts for every frame that isn't judged" (visits: [Visit; 30
   text = screen.render().text()
   listed = text.lines().filter(line => line.contains("the longest is"))
   for at, line in listed {
-    each = waiting[at]
+    each = unjudged[at]
     longest = "frame {each.longest_number} at {wording.span(each.longest * 1us)}"
     expect line.contains("{each.area}: {each.count} frame") and line.contains(longest)
   }
 
-  left_out = waiting.size - listed.size
-  expect listed.is_empty() == waiting.is_empty()
+  left_out = unjudged.size - listed.size
+  expect listed.is_empty() == unjudged.is_empty()
   expect text.contains("No room") == (left_out > 0)
   if left_out > 0 { expect text.contains("No room for {left_out} more area") }
   expect text.contains("AI ended without a start") == played.any(each => not each.is_whole)
