@@ -24,15 +24,15 @@ pub type Assembler {
   pub readonly frames_begun: Size = 0,
   // Lines that belong to no frame.
   pub readonly stray_lines: Size = 0,
+  pub readonly last_epoch: Size = 0,
   // When the latest whole frame began. A broken one's times aren't trusted.
-  pub readonly last_run: Size = 0,
   pub readonly last_start: Micros = 0,
   line_number: Size = 0,
   state: State = :between_frames,
 }
   claim if @state is :in_frame(open) { open.heading.number == @frames_begun }
   claim if @state is :in_frame(open) {
-    open.heading.run == @last_run + Int(open.heading.start < @last_start)
+    open.heading.epoch == @last_epoch + Int(open.heading.start < @last_start)
   }
 
 pub fn Assembler.new() -> Assembler { Assembler {} }
@@ -122,9 +122,9 @@ pub fn Assembler.add(edit self, line: Line) -> Outcome? {
   claim if result is some(outcome) { outcome.number() == @frames_reported() }
   claim @line_number == old @line_number + 1
   claim if result is some(:whole(whole)) {
-    @last_run == whole.heading.run and @last_start == whole.heading.start
+    @last_epoch == whole.heading.epoch and @last_start == whole.heading.start
   } else {
-    @last_run == old @last_run and @last_start == old @last_start
+    @last_epoch == old @last_epoch and @last_start == old @last_start
   }
 
   @line_number += 1
@@ -157,8 +157,8 @@ pub fn Assembler.restart(edit self) -> Outcome? {
 fn Assembler.begin_frame(edit self, start: Micros, area: Str) -> Outcome? {
   unfinished = @leave_frame(:frame_never_ended, :between_frames)
   @frames_begun += 1
-  run = if start < @last_start { @last_run + 1 } else { @last_run }
-  heading = Heading { number: @frames_begun, area, start, line_number: @line_number, run }
+  epoch = if start < @last_start { @last_epoch + 1 } else { @last_epoch }
+  heading = Heading { number: @frames_begun, area, start, line_number: @line_number, epoch }
   @state = :in_frame(OpenFrame.new(heading))
   unfinished
 }
@@ -168,7 +168,7 @@ fn Assembler.finish_frame(edit self, time: Micros) -> Outcome? {
     :in_frame(open) => {
       heading = open.heading
       whole = open.finish(time) catch flaw { return @broken(heading, flaw) }
-      (@last_run, @last_start) = (heading.run, heading.start)
+      (@last_epoch, @last_start) = (heading.epoch, heading.start)
       :whole(whole)
     }
     :in_broken_frame => none

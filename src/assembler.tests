@@ -39,7 +39,7 @@ test "a frame can't begin in one log and end in the next" {
   expect assembler.add_all("0 frame camp; 1 start AI").is_empty()
   expect assembler.restart() is some(:broken(Broken { number: 1, flaw: :frame_never_ended, .. }))
   expect assembler.add_all(good_frame) is [:whole(next)]
-    and next.heading == Heading { number: 2, area: "forest", start: 100, line_number: 1 }
+    and next.heading == Heading { number: 2, area: "forest", start: 100, line_number: 1, epoch: 0 }
 }
 
 test "a second's pause breaks a frame only if it's right after the log's very first line" {

@@ -14,7 +14,7 @@ const min_gaps_on_beat = 4
 const max_frames_apart = 3
 
 // A chain of stutters that are so close together that a player feels them as one.
-type Hitch { run: Size, start: Micros, first_frame: Size, last_frame: Size }
+type Hitch { epoch: Size, start: Micros, first_frame: Size, last_frame: Size }
 
 // The hitches are in the order of their frames. Old ones are kept, since they're among the latest
 // again if frames that are judged late join the newer ones together.
@@ -52,27 +52,27 @@ spec fn stutters_soon_after(frames: [Size], number: Int) -> Bool {
 
 pub spec fn Rhythm.has_stutter(self, frame_number: Size) -> Bool { @frames.has(frame_number) }
 
-pub spec fn Rhythm.has_hitch_from(self, frame_number: Int, start: Int, run: Int) -> Bool {
+pub spec fn Rhythm.has_hitch_from(self, frame_number: Int, start: Int, epoch: Int) -> Bool {
   any hitch in @hitches {
-    hitch.first_frame == frame_number and hitch.start == start and hitch.run == run
+    hitch.first_frame == frame_number and hitch.start == start and hitch.epoch == epoch
   }
 }
 
 pub fn Rhythm.new() -> Rhythm { Rhythm {} }
 
 // An area's first frames are judged late, so stutters may come out of order.
-pub fn Rhythm.add(edit self, frame_number: Size, start: Micros, run: Size = 0) {
+pub fn Rhythm.add(edit self, frame_number: Size, start: Micros, epoch: Size) {
   claim every number: Size {
     @has_stutter(number) == (number == frame_number or (old self).has_stutter(number))
   }
 
   // A hitch starts when its first frame does.
   claim every hitch in @hitches {
-    (hitch.first_frame == frame_number and hitch.start == start and hitch.run == run)
+    (hitch.first_frame == frame_number and hitch.start == start and hitch.epoch == epoch)
       or any known in old @hitches {
         known.first_frame == hitch.first_frame
           and known.start == hitch.start
-          and known.run == hitch.run
+          and known.epoch == hitch.epoch
       }
   }
 
@@ -81,7 +81,7 @@ pub fn Rhythm.add(edit self, frame_number: Size, start: Micros, run: Size = 0) {
   // The stutter joins whichever hitches are within its reach, on either side.
   from = @hitches.partition_point(hitch => hitch.last_frame < frame_number - max_frames_apart)
   to = @hitches.partition_point(hitch => hitch.first_frame <= frame_number + max_frames_apart)
-  var joined = Hitch { run, start, first_frame: frame_number, last_frame: frame_number }
+  var joined = Hitch { epoch, start, first_frame: frame_number, last_frame: frame_number }
   if from < to {
     if @hitches[from].first_frame < frame_number { joined = @hitches[from] }
     joined.last_frame = max(@hitches[to - 1].last_frame, frame_number)
@@ -102,10 +102,10 @@ pub proof fn order_of_judging_is_irrelevant(a: Rhythm, b: Rhythm) {
 }
 
 // Whether a hitch comes one, two or three beats after the one before, to within a tenth of a beat,
-// and in the same run of the game's clock.
+// and in the same epoch of the game's clock.
 spec fn keeps_beat(hitches: [Hitch], at: Int, period: Int) -> Bool {
   (hitches.get(at - 1), hitches.get(at)) is (some(earlier), some(later))
-    and earlier.run == later.run
+    and earlier.epoch == later.epoch
     and any beats in 1..4 {
       (beats * 10 - 1) * period <= (later.start - earlier.start) * 10 <= (beats * 10 + 1) * period
     }
@@ -138,7 +138,7 @@ pub fn Rhythm.beat(self) -> Micros? {
 
 // The clock goes back when the game is restarted. That gap has no length, and so keeps no beat.
 fn gap_between(earlier: Hitch, later: Hitch) -> Int {
-  if earlier.run == later.run { later.start - earlier.start } else { 0 }
+  if earlier.epoch == later.epoch { later.start - earlier.start } else { 0 }
 }
 
 // Regular work doesn't always cause a stutter, so a gap may skip a beat or two.

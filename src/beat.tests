@@ -2,12 +2,20 @@ import random
 import ./samples { Cost }
 import ./screen { Screen }
 
-// Returns the beat, in milliseconds, of separate hitches that start at these times.
-fn beat_of(starts_ms: [Int]) -> Int? {
-  var rhythm = Rhythm.new()
-  for at, ms in starts_ms { rhythm.add(at * 10, ms * 1000) }
+// Returns the beat of separate hitches, given their starts in each epoch. All are in milliseconds.
+fn beat_across(epochs: [List<Int>]) -> Int? {
+  var rhythm = Rhythm.new(), frame_number = 0
+  for epoch, starts_ms in epochs {
+    for ms in starts_ms {
+      rhythm.add(frame_number, ms * 1000, epoch)
+      frame_number += 10
+    }
+  }
+
   rhythm.beat().map(period => period / 1000)
 }
+
+fn beat_of(take starts_ms: List<Int>) -> Int? { beat_across([starts_ms]) }
 
 test "it takes five hitches to make a beat" {
   expect beat_of([]) is none and beat_of([0]) is none and beat_of([0, 3000, 6000, 9000]) is none
@@ -56,11 +64,15 @@ test "just the last 32 hitches count" {
 }
 
 test "a beat survives a restart of the game's clock" {
-  expect beat_of([5000, 7000, 9000, 300, 2300, 4300]) == 2000
+  expect beat_across([[5000, 7000, 9000], [300, 2300, 4300]]) == 2000
 }
 
-test "two hitches in each run of the game aren't a beat" {
-  expect beat_of([1000, 6000, 1000, 6000, 1000, 6000, 1000, 6000]) is none
+test "two hitches after each restart of the game aren't a beat" {
+  expect beat_across([[1000, 6000], [1000, 6000], [1000, 6000], [1000, 6000]]) is none
+}
+
+test "a gap across a restart keeps no beat, even if the times line up" {
+  expect beat_across([[0, 3000, 6000], [9000, 12000]]) is none
 }
 
 test "hitches at one instant have no beat" { expect beat_of([5, 5, 5, 5, 5, 5]) is none }
@@ -69,7 +81,9 @@ test "slow frames in a row are one hitch" {
   var rhythm = Rhythm.new()
   for turn in 0..5 {
     expect rhythm.beat() is none
-    for at in 0..50 { rhythm.add(turn * 200 + at, turn * 4_000_000 + at * 40_000) }
+    for at in 0..50 {
+      rhythm.add(turn * 200 + at, turn * 4_000_000 + at * 40_000, epoch: 0)
+    }
   }
 
   expect rhythm.beat() == 4_000_000
@@ -94,7 +108,7 @@ test "slow frames up to three apart are one jerk, which has a beat" {
 
 test "stutters can be added out of order" {
   var rhythm = Rhythm.new()
-  for second in [3, 1, 4, 0, 2] { rhythm.add(second * 60, second * 1_000_000) }
+  for second in [3, 1, 4, 0, 2] { rhythm.add(second * 60, second * 1_000_000, epoch: 0) }
   expect rhythm.beat() == 1_000_000
 }
 
@@ -102,7 +116,9 @@ test "slow frames in a row are one hitch, in whatever order they're judged" {
   order = each([0, 1, 2], [0, 2, 1], [1, 0, 2], [1, 2, 0], [2, 0, 1], [2, 1, 0])
   var rhythm = Rhythm.new()
   for at in order {
-    for turn in 0..5 { rhythm.add(turn * 200 + at, turn * 4_000_000 + at * 40_000) }
+    for turn in 0..5 {
+      rhythm.add(turn * 200 + at, turn * 4_000_000 + at * 40_000, epoch: 0)
+    }
   }
 
   expect rhythm.beat() == 4_000_000
@@ -110,22 +126,22 @@ test "slow frames in a row are one hitch, in whatever order they're judged" {
 
 test "a stutter that's judged late may fall inside a hitch" {
   var rhythm = Rhythm.new()
-  for number in [50, 53, 51] { rhythm.add(number, number * 1000) }
-  expect rhythm.hitches == [Hitch { run: 0, start: 50_000, first_frame: 50, last_frame: 53 }]
+  for number in [50, 53, 51] { rhythm.add(number, number * 1000, epoch: 0) }
+  expect rhythm.hitches == [Hitch { epoch: 0, start: 50_000, first_frame: 50, last_frame: 53 }]
 }
 
 test "a cause that never pauses is one long hitch, with no beat" {
   apart = each(1..=4)
   var rhythm = Rhythm.new()
-  for turn in 0..100 { rhythm.add(turn * apart, turn * 100_000) }
+  for turn in 0..100 { rhythm.add(turn * apart, turn * 100_000, epoch: 0) }
   expect rhythm.beat() == if apart <= 3 { none } else { 100_000 }
 }
 
 test "older hitches count again when late frames join the newer ones into one" {
   var rhythm = Rhythm.new()
-  for turn in 0..4 { rhythm.add(turn * 200, turn * 4_000_000) }
+  for turn in 0..4 { rhythm.add(turn * 200, turn * 4_000_000, epoch: 0) }
   for first in [0, 2] {
-    for at in first..160 by 4 { rhythm.add(800 + at, 16_000_000 + at * 40_000) }
+    for at in first..160 by 4 { rhythm.add(800 + at, 16_000_000 + at * 40_000, epoch: 0) }
   }
 
   expect rhythm.beat() == 4_000_000

@@ -73,12 +73,12 @@ pub type Cause {
   // Each hitch is timed by the start of its first frame.
   claim every number: Size {
     every start: Size {
-      every run: Size {
-        if @rhythm.has_hitch_from(number, start, run) {
+      every epoch: Size {
+        if @rhythm.has_hitch_from(number, start, epoch) {
           any each in @stutters {
             each.frame.heading.number == number
               and each.frame.heading.start == start
-              and each.frame.heading.run == run
+              and each.frame.heading.epoch == epoch
           }
         }
       }
@@ -89,7 +89,7 @@ pub fn Cause.new(take first: Stutter) -> Cause {
   claim identical(result.stutters, [old first])
 
   var rhythm = Rhythm.new()
-  rhythm.add(first.number(), first.frame.heading.start, first.frame.heading.run)
+  rhythm.add(first.number(), first.frame.heading.start, first.frame.heading.epoch)
   Cause {
     path: first.blamed_path(),
     count: 1,
@@ -109,7 +109,7 @@ pub fn Cause.add(edit self, take found: Stutter) {
   @count += 1
   @lost += found.excess() * 1us
   @areas.add(found.frame.heading.area)
-  @rhythm.add(found.number(), found.frame.heading.start, found.frame.heading.run)
+  @rhythm.add(found.number(), found.frame.heading.start, found.frame.heading.epoch)
   @stutters = proof_only(@stutters + [found])
   @worst.offer(found)
 }

@@ -7,7 +7,7 @@ import ./open_line { OpenLine }
 // A chunk is at most 256 KB, so keys are still answered while a long log is being read.
 const chunks_per_poll = 8
 
-// This covers several lines, whose times won't be the same in another run of the game.
+// This covers several lines, whose times won't be the same after the game restarts.
 const tail_size = 256
 
 // About a second of polls. Giving up on a file sooner could lose a rotated log's last lines.

@@ -38,8 +38,8 @@ pub data Heading {
   start: Micros,
   line_number: Size,
 
-  // How often the clock had gone back by `start`. Times can be compared only within one run.
-  run: Size = 0,
+  // How often the clock had gone back by `start`. Times can be compared only within one epoch.
+  epoch: Size,
 }
 
 // What makes a frame broken.

@@ -1,5 +1,5 @@
 fn open_at(start: Micros) -> OpenFrame {
-  OpenFrame.new(Heading { number: 1, area: "camp", start, line_number: 1 })
+  OpenFrame.new(Heading { number: 1, area: "camp", start, line_number: 1, epoch: 0 })
 }
 
 // Returns the calls, own time and total time of each path.

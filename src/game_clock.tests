@@ -2,7 +2,7 @@
 import ./samples { Playtest, cause_counts, watch }
 import ./wording
 
-test "hitches in separate runs of the game have no beat, though their times line up" {
+test "hitches with restarts between them have no beat, though their times line up" {
   var log = Playtest {}
   for second in [10, 20, 30, 40, 50] { log.play_from_zero(60, [second]) }
   monitor = watch(log)

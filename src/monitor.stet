@@ -105,37 +105,37 @@ pub type Monitor {
 
   // The assembler is a frame ahead while its outcome is being added.
   claim every method except [add_outcome, add_whole] {
-    if (old self).counts_runs() { @counts_runs() }
+    if (old self).counts_epochs() { @counts_epochs() }
   }
 
-// Whether a new run begins just where a whole frame starts earlier than the whole one before it.
-spec fn Monitor.counts_runs(self) -> Bool {
-  are_runs_counted(@whole_frames)
+// Whether a new epoch begins just where a whole frame starts earlier than the whole one before it.
+spec fn Monitor.counts_epochs(self) -> Bool {
+  are_epochs_counted(@whole_frames)
     and if @whole_frames.last() is some(last) {
-      @assembler.last_run == last.heading.run and @assembler.last_start == last.heading.start
+      @assembler.last_epoch == last.heading.epoch and @assembler.last_start == last.heading.start
     }
 }
 
-spec fn are_runs_counted(frames: [Frame]) -> Bool {
+spec fn are_epochs_counted(frames: [Frame]) -> Bool {
   every at in 1..frames.size {
-    frames[at].heading.run
-      == frames[at - 1].heading.run + Int(frames[at].heading.start < frames[at - 1].heading.start)
+    frames[at].heading.epoch
+      == frames[at - 1].heading.epoch + Int(frames[at].heading.start < frames[at - 1].heading.start)
   }
 }
 
-// Only a gap within one run can keep a beat, and those are just the gaps in which the clock never
+// Only a gap within one epoch can keep a beat, and those are just the gaps in which the clock never
 // went back, in any area.
-pub proof fn a_run_never_goes_back(watcher: Monitor, from: Size, to: Size) {
+pub proof fn an_epoch_never_goes_back(watcher: Monitor, from: Size, to: Size) {
   spec frames = watcher.whole_frames
 
-  require watcher.counts_runs() and from <= to < frames.size
+  require watcher.counts_epochs() and from <= to < frames.size
   decreases to
 
-  claim frames[from].heading.run <= frames[to].heading.run
-  claim (frames[from].heading.run == frames[to].heading.run)
+  claim frames[from].heading.epoch <= frames[to].heading.epoch
+  claim (frames[from].heading.epoch == frames[to].heading.epoch)
     == every at in from..to { frames[at].heading.start <= frames[at + 1].heading.start }
 
-  if from < to { a_run_never_goes_back(watcher, from, to - 1) }
+  if from < to { an_epoch_never_goes_back(watcher, from, to - 1) }
 }
 
 spec fn Monitor.is_up_to_date(self) -> Bool {
@@ -185,7 +185,7 @@ pub fn Monitor.new(
   threshold: Threshold = Threshold {},
   take waits: Waits = Waits.new(),
 ) -> Monitor {
-  claim result.is_up_to_date() and result.counts_runs() and result.threshold == threshold
+  claim result.is_up_to_date() and result.counts_epochs() and result.threshold == threshold
   claim identical(result.waits, old waits)
 
   Monitor { threshold, unseen_waits: Set.of(waits.names.keys()), waits }

@@ -28,7 +28,7 @@ pub fn frame_of(
   start: Micros = 0,
   unit: Duration = 1ms,
 ) -> Frame {
-  var open = OpenFrame.new(Heading { number, area, start, line_number: 1 }), now = start
+  var open = OpenFrame.new(Heading { number, area, start, line_number: 1, epoch: 0 }), now = start
   for (path, time) in costs {
     names = names_in(path)
     for name in names { open.start(now, name) }
