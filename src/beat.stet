@@ -124,24 +124,29 @@ pub fn Rhythm.beat(self) -> Micros? {
   if latest.is_empty() { return none }
 
   gaps = List.filled_by(latest.size - 1, at => gap_between(latest[at], latest[at + 1]))
-  lengths = gaps.filter(gap => gap > 0).map(gap => Micros(gap))
+  lengths = gaps.filter_map(gap => gap)
   if lengths.is_empty() { return none }
 
   period = median(lengths)
   on_beat = gaps.count(gap => is_on_beat(gap, period))
   spec later = range_list(1, latest.size)
+  prove every at, gap in gaps {
+    is_on_beat(gap, period) == keeps_beat(latest, at + 1, period)
+  }
+
   prove gaps.map(gap => is_on_beat(gap, period)) == later.map(at => keeps_beat(latest, at, period))
   prove on_beat == gaps.map(gap => is_on_beat(gap, period)).count(is_kept => is_kept)
   prove on_beat == later.count(at => keeps_beat(latest, at, period))
   if on_beat >= min_gaps_on_beat and on_beat * 4 >= gaps.size * 3 { period } else { none }
 }
 
-// The clock goes back when the game is restarted. That gap has no length, and so keeps no beat.
-fn gap_between(earlier: Hitch, later: Hitch) -> Int {
-  if earlier.epoch == later.epoch { later.start - earlier.start } else { 0 }
+// A gap has no length if the clock went back in it, as when the game is restarted, or stood still.
+fn gap_between(earlier: Hitch, later: Hitch) -> Micros? {
+  if earlier.epoch != later.epoch or later.start <= earlier.start { return none }
+  later.start - earlier.start
 }
 
 // Regular work doesn't always cause a stutter, so a gap may skip a beat or two.
-fn is_on_beat(gap: Int, period: Micros) -> Bool {
-  [1, 2, 3].any(beats => (gap - beats * period).abs() * 10 <= period)
+fn is_on_beat(gap: Micros?, period: Micros) -> Bool {
+  gap is some(length) and [1, 2, 3].any(beats => (length - beats * period).abs() * 10 <= period)
 }
