@@ -1,6 +1,7 @@
 // Turns the lines of a log into frames, each of which is whole or broken.
 import ./event { Event, Line, Micros }
 import ./frame { Flaw, Frame, Heading, OpenFrame, charges_innermost }
+import ./game_clock { GameClock }
 
 // A broken frame has no times, so nothing can be learned from it by mistake. It has no area if its
 // first line is missing.
@@ -22,18 +23,13 @@ type State =
 
 pub type Assembler {
   pub readonly frames_begun: Size = 0,
-  // Lines that belong to no frame.
-  pub readonly stray_lines: Size = 0,
-  pub readonly last_epoch: Size = 0,
-  // When the latest whole frame began. A broken one's times aren't trusted.
-  pub readonly last_start: Micros = 0,
+  pub readonly stray_lines: Size = 0,  // Lines that belong to no frame.
+  pub readonly clock: GameClock = GameClock.new(),
   line_number: Size = 0,
   state: State = :between_frames,
 }
   claim if @state is :in_frame(open) { open.heading.number == @frames_begun }
-  claim if @state is :in_frame(open) {
-    open.heading.epoch == @last_epoch + Int(open.heading.start < @last_start)
-  }
+  claim if @state is :in_frame(open) { @clock.leads_to(open.heading) }
 
 pub fn Assembler.new() -> Assembler { Assembler {} }
 
@@ -121,11 +117,7 @@ pub fn Assembler.add(edit self, line: Line) -> Outcome? {
   claim @frames_reported() == (old self).frames_reported() + if result is none { 0 } else { 1 }
   claim if result is some(outcome) { outcome.number() == @frames_reported() }
   claim @line_number == old @line_number + 1
-  claim if result is some(:whole(whole)) {
-    @last_epoch == whole.heading.epoch and @last_start == whole.heading.start
-  } else {
-    @last_epoch == old @last_epoch and @last_start == old @last_start
-  }
+  claim if result is some(:whole(whole)) { @clock.is_at(whole) } else { @clock == old @clock }
 
   @line_number += 1
   match line {
@@ -157,7 +149,7 @@ pub fn Assembler.restart(edit self) -> Outcome? {
 fn Assembler.begin_frame(edit self, start: Micros, area: Str) -> Outcome? {
   unfinished = @leave_frame(:frame_never_ended, :between_frames)
   @frames_begun += 1
-  epoch = if start < @last_start { @last_epoch + 1 } else { @last_epoch }
+  epoch = @clock.epoch_at(start)
   heading = Heading { number: @frames_begun, area, start, line_number: @line_number, epoch }
   @state = :in_frame(OpenFrame.new(heading))
   unfinished
@@ -168,7 +160,7 @@ fn Assembler.finish_frame(edit self, time: Micros) -> Outcome? {
     :in_frame(open) => {
       heading = open.heading
       whole = open.finish(time) catch flaw { return @broken(heading, flaw) }
-      (@last_epoch, @last_start) = (heading.epoch, heading.start)
+      @clock.move_to(whole)
       :whole(whole)
     }
     :in_broken_frame => none

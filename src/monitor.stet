@@ -108,35 +108,7 @@ pub type Monitor {
     if (old self).counts_epochs() { @counts_epochs() }
   }
 
-// Whether a new epoch begins just where a whole frame starts earlier than the whole one before it.
-spec fn Monitor.counts_epochs(self) -> Bool {
-  are_epochs_counted(@whole_frames)
-    and if @whole_frames.last() is some(last) {
-      @assembler.last_epoch == last.heading.epoch and @assembler.last_start == last.heading.start
-    }
-}
-
-spec fn are_epochs_counted(frames: [Frame]) -> Bool {
-  every at in 1..frames.size {
-    frames[at].heading.epoch
-      == frames[at - 1].heading.epoch + Int(frames[at].heading.start < frames[at - 1].heading.start)
-  }
-}
-
-// Only a gap within one epoch can keep a beat, and those are just the gaps in which the clock never
-// went back, in any area.
-pub proof fn an_epoch_never_goes_back(watcher: Monitor, from: Size, to: Size) {
-  spec frames = watcher.whole_frames
-
-  require watcher.counts_epochs() and from <= to < frames.size
-  decreases to
-
-  claim frames[from].heading.epoch <= frames[to].heading.epoch
-  claim (frames[from].heading.epoch == frames[to].heading.epoch)
-    == every at in from..to { frames[at].heading.start <= frames[at + 1].heading.start }
-
-  if from < to { an_epoch_never_goes_back(watcher, from, to - 1) }
-}
+spec fn Monitor.counts_epochs(self) -> Bool { @assembler.clock.has_counted(@whole_frames) }
 
 spec fn Monitor.is_up_to_date(self) -> Bool {
   verdicts.are_all_judged(@whole_frames, @stutters, @threshold)
