@@ -7,13 +7,11 @@ import ./frame { Frame, charges_innermost }
 import ./stutter { Stutter }
 import ./timeline { Timeline }
 import ./verdicts { are_verdicts, seen_in }
+import ./wait_check { WaitCheck }
 import ./waits { Waits }
 
 // An area's frames aren't judged until it has this many, and then the early ones are judged too.
 pub const frames_to_learn = 30
-
-// A wait's name isn't suspected of being mistyped until there are this many whole frames in all.
-const frames_to_warn = 30
 
 const max_broken_kept = 100
 
@@ -48,11 +46,11 @@ pub type Monitor {
   pub readonly latest_broken: Deque<Broken> = Deque(),  // The newest is first.
   pub readonly area: Text? = none,                      // Where the latest whole frame was drawn.
   pub readonly waits: Waits,
+  pub readonly wait_check: WaitCheck,
   threshold: Threshold,
   assembler: Assembler = Assembler.new(),
   baselines: Map<Text, Baseline> = Map(),
   cause_ids: Map<List<Text>, CauseId> = Map(),
-  unseen_waits: Set<Text>,
 
   // Every whole frame so far, and every stutter that has been found. Only proofs keep these.
   whole_frames: ProofOnly<List<Frame>> = proof_only([]),
@@ -72,9 +70,7 @@ pub type Monitor {
   claim @timeline.frame_count == @broken_count + @whole_frames.size
   claim @unjudged_count == verdicts.unjudged_count(@whole_frames)
 
-  claim every name: Text {
-    @unseen_waits.has(name) == (@waits.names.has(name) and has_never_run(name, @whole_frames))
-  }
+  claim identical(@wait_check.waits, @waits) and identical(@wait_check.frames, @whole_frames)
 
   // A path has at most one cause, which holds just the stutters that are blamed on it.
   claim every id, each in @causes { @cause_ids.get(each.path) == id }
@@ -145,10 +141,6 @@ pub proof fn no_later_frame_stuttered(watcher: Monitor, area: Text, at: Size) {
   )
 }
 
-spec fn has_never_run(name: Text, frames: [Frame]) -> Bool {
-  every each in frames { not each.has_work_named(name) }
-}
-
 spec fn blamed_on(stutters: [Stutter], path: [Text]) -> [Stutter] {
   stutters.filter(found => found.is_blamed_on(path))
 }
@@ -160,7 +152,7 @@ pub fn Monitor.new(
   claim result.is_up_to_date() and result.counts_epochs() and result.threshold == threshold
   claim identical(result.waits, old waits)
 
-  Monitor { threshold, unseen_waits: Set.of(waits.names.keys()), waits }
+  Monitor { threshold, wait_check: WaitCheck.new(waits), waits }
 }
 
 pub fn Monitor.add_line(edit self, line: [u8]) {
@@ -236,18 +228,6 @@ pub fn Monitor.usual_duration(self) -> Micros? { @learned()?.usual_duration() }
 
 pub fn Monitor.usual_busy(self) -> Micros? { @learned()?.usual_busy() }
 
-// The names of waits that the user should check, in the order given.
-pub fn Monitor.suspect_names(self) -> List<Text> {
-  claim if @whole_frames.size < 30 {
-    result.is_empty()
-  } else {
-    result == @waits.names.keys().filter(name => has_never_run(name, @whole_frames))
-  }
-
-  if @timeline.frame_count - @broken_count < frames_to_warn { return [] }
-  @waits.names.keys().filter(name => @unseen_waits.has(name))
-}
-
 // Areas go by their longest frames, with the longest and then the earliest first.
 pub fn Monitor.unjudged_areas(self) -> List<UnjudgedArea> {
   claim every listed in result { listed.sums_up(seen_in(@whole_frames, listed.name)) }
@@ -307,7 +287,7 @@ fn Monitor.add_whole(edit self, take whole: Frame) {
   proof verdicts.unjudged_count_moves(@whole_frames, whole)
   @whole_frames = proof_only(@whole_frames + [whole])
   @timeline.add_whole(whole.duration, @waits.busy_time(whole))
-  cross_off(edit @unseen_waits, whole)
+  @wait_check.add(whole)
   area = whole.heading.area
   edit known = @baselines.get_or_insert_by(area, () => Baseline.new(area, @waits))
   known.add(whole)
@@ -324,17 +304,6 @@ fn Monitor.add_whole(edit self, take whole: Frame) {
 
   proof verdicts.all_stay_judged(old @whole_frames, old whole, old @stutters, due, @threshold)
   @area = area
-}
-
-fn cross_off(edit names: Set<Text>, whole: Frame) {
-  claim every name: Text {
-    names.has(name) == ((old names).has(name) and not whole.has_work_named(name))
-  }
-
-  if names.is_empty() { return }
-  for each in whole.work {
-    if each.parent is not none { names.swap_remove(each.name) }
-  }
 }
 
 // Judges the frames that fall due now that the baseline has one more.

@@ -75,7 +75,7 @@ fn header(state: App) {
 
   if state.status is :failing(reason) { ui.text("Can't read the log: {reason}", style: alarm) }
 
-  names = state.monitor.suspect_names()
+  names = state.monitor.wait_check.suspect_names()
   if not names.is_empty() {
     ui.with_size(height: :fixed(1), (columns, _) => {
       ui.label(name_warning(names, columns), style: warning)
