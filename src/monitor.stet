@@ -4,6 +4,7 @@ import ./baseline { Baseline, Threshold, recent }
 import ./cause { Cause, CauseId }
 import ./event { Micros }
 import ./frame { Frame, charges_innermost }
+import ./latest { Latest, keep_latest }
 import ./stutter { Stutter }
 import ./timeline { Timeline }
 import ./verdicts { are_verdicts, seen_in }
@@ -25,16 +26,6 @@ spec fn UnjudgedArea.sums_up(self, seen: [Frame]) -> Bool {
     and any each in seen {
       each.duration == @longest and each.heading.number == @longest_number
     }
-}
-
-// The stutter with the highest frame number. It may be too mild for its cause to keep.
-pub data Latest { cause: CauseId, found: Stutter }
-
-spec fn Latest.is_latest_of(self, stutters: [Stutter], causes: [Cause]) -> Bool {
-  (any each in stutters { identical(each, @found) })
-    and (every each in stutters { each.frame.heading.number <= @found.frame.heading.number })
-    and causes.get(@cause) is some(blamed)
-    and @found.is_blamed_on(blamed.path)
 }
 
 pub type Monitor {
@@ -352,10 +343,6 @@ fn Monitor.add_stutter(edit self, take found: Stutter) {
   @stutters = proof_only(@stutters + [found])
   id = @cause_ids.get_or_insert(found.blamed_path(), @causes.size)
   @timeline.mark_stutter(found.number(), id)
-
-  // An area's first frames are judged late, so the last to be found needn't be the latest.
-  is_late = @latest_stutter is some(latest) and latest.found.number() > found.number()
-  if not is_late { @latest_stutter = Latest { cause: id, found } }
-
+  keep_latest(edit @latest_stutter, id, found)
   if id == @causes.size { @causes.push(Cause.new(found)) } else { @causes[id].add(found) }
 }
