@@ -2,8 +2,10 @@
 import extra/term_ui as ui
 import extra/tui { Style }
 import ./app { App }
+import ./areas { frames_to_learn }
 import ./assembler { Broken }
-import ./monitor { Monitor, UnjudgedArea }
+import ./monitor { Monitor }
+import ./unjudged { UnjudgedArea }
 import ./wording
 
 const keys = [
@@ -30,7 +32,7 @@ pub fn show(edit state: App) {
       closing_keys(edit state, '?')
     })
     some(:broken_frames) => {
-      title = if state.monitor.unjudged_count > 0 { "Broken and unjudged" } else { "Broken" }
+      title = if state.monitor.areas.unjudged_count > 0 { "Broken and unjudged" } else { "Broken" }
       ui.dialog("broken", "{title} frames", :percent(95), :percent(70), () => {
         broken_and_unjudged(state.monitor)
         closing_keys(edit state, 'b')
@@ -60,9 +62,9 @@ fn key_list() {
 fn broken_and_unjudged(watcher: Monitor) {
   ui.with_size((columns, rows) => {
     broken_list(watcher)
-    if watcher.unjudged_count > 0 {
+    if watcher.areas.unjudged_count > 0 {
       broken_rows = min(1 + watcher.latest_broken.size, rows / 2)
-      unjudged_list(watcher.unjudged_areas(), columns, rows - broken_rows)
+      unjudged_list(unjudged.list(watcher.areas), columns, rows - broken_rows)
     }
   })
 }
@@ -70,7 +72,9 @@ fn broken_and_unjudged(watcher: Monitor) {
 fn broken_list(watcher: Monitor) {
   count = watcher.latest_broken.size
   if count == 0 {
-    return ui.label(if watcher.unjudged_count == 0 { "None so far." } else { "None are broken." })
+    return ui.label(
+      if watcher.areas.unjudged_count == 0 { "None so far." } else { "None are broken." }
+    )
   }
 
   total = watcher.broken_count.with_commas()
@@ -85,7 +89,7 @@ fn describe(broken: Broken) -> Text {
 }
 
 fn unjudged_list(areas: [UnjudgedArea], columns: Size, rows: Size) {
-  intro = "These areas aren't judged until they have {monitor.frames_to_learn} whole frames."
+  intro = "These areas aren't judged until they have {frames_to_learn} whole frames."
   ui.label(intro, style: Style { dim: true })
 
   // One row goes to the intro, and another to saying how many are left out, if any are.

@@ -3,6 +3,7 @@ import tasks
 import ./frame { Flaw }
 import ./report
 import ./samples { Playtest, only_render }
+import ./unjudged
 
 with Fs, Disk, FileInfo, FileControl = FakeDisk.new()
 
@@ -391,6 +392,6 @@ test "following longer copies finds just what reading the last one would" (
   at_once = watch(log.bytes.first_items(size))
   expect counts(watcher) == counts(at_once) and watcher.stray_lines() == at_once.stray_lines()
   expect watcher.latest_broken == at_once.latest_broken and watcher.timeline == at_once.timeline
-  expect watcher.unjudged_areas() == at_once.unjudged_areas()
+  expect unjudged.list(watcher.areas) == unjudged.list(at_once.areas)
     and reports(watcher) == reports(at_once)
 }

@@ -4,10 +4,11 @@ import ./app { App }
 import ./baseline { Threshold }
 import ./cause { Cause }
 import ./model { Cost, Example, Finding, Played, Unjudged }
-import ./monitor { Monitor, UnjudgedArea }
+import ./monitor { Monitor }
 import ./report
 import ./samples { Playtest }
 import ./stutter { Stutter }
+import ./unjudged { UnjudgedArea }
 import ./waits { Waits }
 
 const areas = ["camp", "forest", "cave"]
@@ -186,9 +187,9 @@ fn check_playtest(
   expect watcher.broken_count == broken.size
   expect watcher.latest_broken.map(each => Int(each.number)) == broken.last_items(100).reversed()
 
-  unjudged = model.unjudged(game.played)
-  expect watcher.unjudged_count == unjudged.sum(area => area.count)
-  expect watcher.unjudged_areas().map(unjudged_of) == unjudged
+  too_new = model.unjudged(game.played)
+  expect watcher.areas.unjudged_count == too_new.sum(area => area.count)
+  expect unjudged.list(watcher.areas).map(unjudged_of) == too_new
 
   // The graph shows the verdict on every frame, and not just on the worst.
   blamed = Map.of(stutters, each => (each.number, each.blamed))
@@ -306,7 +307,7 @@ test "some of the unsteady clocks leave a beat, and some don't" {
 fn verdicts_of(watcher: Monitor) -> (List<(Bool, Bool)>, List<UnjudgedArea>, Int) {
   bars = watcher.timeline.bars(watcher.timeline.frame_count, 1, none)
   lost = watcher.causes.sum(cause => cause.lost.micros())
-  (bars.map(bar => (bar.cause is not none, bar.has_broken)), watcher.unjudged_areas(), lost)
+  (bars.map(bar => (bar.cause is not none, bar.has_broken)), unjudged.list(watcher.areas), lost)
 }
 
 test "naming waits changes no frame's verdict, nor the time lost" (seed: u64, choice: u8) {

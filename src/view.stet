@@ -110,7 +110,8 @@ fn header_items(state: App) -> List<HeaderItem> {
     (watcher.stutter_count().with_noun("stutter", "stutters"), Style {}),
   ]
 
-  (broken, unjudged, stray) = (watcher.broken_count, watcher.unjudged_count, watcher.stray_lines())
+  (broken, unjudged, stray) =
+    (watcher.broken_count, watcher.areas.unjudged_count, watcher.stray_lines())
   if broken > 0 { items.push(("{broken.with_commas()} broken", warning)) }
   if unjudged > 0 { items.push(("{unjudged.with_commas()} unjudged", warning)) }
   if stray > 0 {
@@ -185,7 +186,7 @@ fn fit_between(before: Str, name: Str, after: Str, columns: Int) -> Text {
 }
 
 fn stutter_browser(edit state: App) {
-  shown = state.shown() else return empty_cause_list(state.monitor.unjudged_count)
+  shown = state.shown() else return empty_cause_list(state.monitor.areas.unjudged_count)
   ui.with_size((_, rows) => {
     if not state.is_tree_enlarged {
       cause_list(edit state, shown, (rows / 4).clamp(1, max_cause_rows))
