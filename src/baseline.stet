@@ -64,6 +64,7 @@ pub proof fn defaults_catch_a_missed_refresh(duration: Micros, usual: Micros, re
 // What one frame would have cost if it were ordinary.
 pub data Usual {
   duration: Micros,
+  busy: Micros,
   own: List<Micros>,  // For each piece of the frame's work.
   frame_count: Size,  // How many ordinary frames those come from.
 }
@@ -83,15 +84,17 @@ pub spec fn ordinary_frames(frames: [Frame], threshold: Threshold) -> [Frame] {
 }
 
 // Whether these are the median own times, among the ordinary ones of `frames`, of the work that has
-// the same paths as that of `subject`.
+// the same paths as that of `subject`. The duration and the busy time are medians of all `frames`.
 pub spec fn Usual.is_drawn_from(
   self,
   frames: [Frame],
   subject: Frame,
   threshold: Threshold,
+  waits: Waits,
 ) -> Bool {
   ordinary = ordinary_frames(frames, threshold)
   @duration == median_duration(frames)
+    and @busy == median_busy(frames, waits)
     and @frame_count == ordinary.size
     and @frame_count > 0
     and @own.size == subject.work.size
@@ -152,7 +155,7 @@ pub fn Baseline.usual_for(self, subject: Frame, threshold: Threshold) -> Usual {
   require not @frames.is_empty()
   proved require subject.heading.area == @area
 
-  claim result.is_drawn_from(@frames.items(), subject, threshold)
+  claim result.is_drawn_from(@frames.items(), subject, threshold, @waits)
 
   // What's usual never rests on a few odd frames.
   claim result.frame_count * 2 >= @frames.size
@@ -179,7 +182,10 @@ pub fn Baseline.usual_for(self, subject: Frame, threshold: Threshold) -> Usual {
   }
 
   own = List.filled_by(subject.work.size, at => median(samples.map(sample => sample[at])))
-  Usual { duration, own, frame_count: samples.size }
+
+  // With no waits named, every frame is busy throughout, so there's no need for a second sort.
+  busy = if @waits.is_empty() { duration } else { @usual_busy() }
+  Usual { duration, busy, own, frame_count: samples.size }
 }
 
 spec fn are_own_times(times: [Micros], subject: Frame, other: Frame) -> Bool {

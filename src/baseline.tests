@@ -16,7 +16,7 @@ test "work is matched by its path, in whatever order it ran" {
   baseline.add_many(3, [("Update/Sort", 1), ("Render/Sort", 5)])
   subject = frame_of([("Render/Sort", 9), ("Update/Sort", 9), ("Save/Sort", 9)])
   expect baseline.usual_for(subject, Threshold {})
-    == Usual { duration: 6000, own: [0, 0, 5000, 0, 1000, 0, 0], frame_count: 3 }
+    == Usual { duration: 6000, busy: 6000, own: [0, 0, 5000, 0, 1000, 0, 0], frame_count: 3 }
 }
 
 test "stutters aren't among the ordinary frames" {

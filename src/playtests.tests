@@ -129,7 +129,7 @@ fn example_of(cause: Cause, found: Stutter) -> Example {
     duration: found.frame.duration,
     usual_duration: found.usual.duration,
     busy: found.waits.busy_time(found.frame),
-    usual_busy: found.usual_busy,
+    usual_busy: found.usual.busy,
     ordinary_frames: found.usual.frame_count,
     costs: List.filled_by(found.frame.work.size, at => Cost {
       path: spelled(found.frame.path(at)),

@@ -1,5 +1,5 @@
 // A slow frame, set beside the ordinary frames of its area, and the work that's to blame for it.
-import ./baseline { Baseline, Threshold, Usual, median_busy, ordinary_frames, runs_in }
+import ./baseline { Baseline, Threshold, Usual, ordinary_frames, runs_in }
 import ./event { Micros }
 import ./frame { Frame, root }
 import ./median { median, middle_of }
@@ -13,7 +13,6 @@ pub type Stutter {
   pub readonly frame: Frame,
   pub readonly usual: Usual,
   pub readonly waits: Waits,
-  pub readonly usual_busy: Micros,
   pub readonly are_waits_excused: Bool,
   pub readonly blamed: Size,
   pub readonly occasional: Occasional?,  // This is about the work that's blamed.
@@ -55,18 +54,16 @@ pub fn Stutter.new(take slow: Frame, known: Baseline, threshold: Threshold) -> S
   proved require slow.heading.area == known.area
 
   claim identical(result.frame, old slow) and identical(result.waits, known.waits)
-  claim result.usual.is_drawn_from(known.frames.items(), old slow, threshold)
-  claim result.usual_busy == median_busy(known.frames.items(), known.waits)
+  claim result.usual.is_drawn_from(known.frames.items(), old slow, threshold, known.waits)
   claim result.has_due_remark(ordinary_frames(known.frames.items(), threshold))
 
   usual = known.usual_for(slow, threshold)
   waits = known.waits
-  usual_busy = if waits.is_empty() { usual.duration } else { known.usual_busy() }
   are_waits_excused = should_excuse(waits, slow, usual)
   blamed = blame(slow, usual, waits, are_waits_excused)
   runs = known.ordinary_runs(slow.path(blamed), threshold, usual.duration)
   occasional = as_occasional(runs, usual.frame_count)
-  Stutter { frame: slow, usual, waits, usual_busy, are_waits_excused, blamed, occasional }
+  Stutter { frame: slow, usual, waits, are_waits_excused, blamed, occasional }
 }
 
 // Work that overruns a frame misses a refresh, and then has to wait up to a frame for the next.

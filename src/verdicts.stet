@@ -45,8 +45,7 @@ pub proof fn steady_play_never_stutters(seen: [Frame], at: Size, threshold: Thre
 pub spec fn is_verdict_on(found: Stutter, seen: [Frame], at: Int, threshold: Threshold) -> Bool {
   seen.get(at) is some(each)
     and identical(found.frame, each)
-    and found.usual.is_drawn_from(peers(seen, at), each, threshold)
-    and found.usual_busy == median_busy(peers(seen, at), found.waits)
+    and found.usual.is_drawn_from(peers(seen, at), each, threshold, found.waits)
     and found.has_due_remark(ordinary_frames(peers(seen, at), threshold))
 }
 

@@ -41,7 +41,7 @@ pub fn busy_and_waited(found: Stutter) -> Text? {
 
   (busy, waited) = (found.waits.busy_time(found.frame), found.waits.waiting_time(found.frame))
   excuse = if found.are_waits_excused and waited > 0 { ", excused" } else { "" }
-  "Busy {ms(busy)} ms, usually {ms(found.usual_busy)} ms. Waited {ms(waited)} ms{excuse}"
+  "Busy {ms(busy)} ms, usually {ms(found.usual.busy)} ms. Waited {ms(waited)} ms{excuse}"
 }
 
 // Work that most frames skip usually costs nothing, so without this it would seem to have grown.
