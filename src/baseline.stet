@@ -120,7 +120,7 @@ pub fn Baseline.new(area: Str, take waits: Waits = Waits.new()) -> Baseline {
 }
 
 // Stutters are added too, so that a lasting slowdown becomes usual and doesn't bury every other
-// cause. Until it does, `usual_for` leaves them out.
+// cause. Until it does, `compare` leaves them out.
 pub fn Baseline.add(edit self, take latest: Frame) {
   proved require latest.heading.area == @area
 
@@ -151,52 +151,67 @@ pub fn Baseline.usual_busy(self) -> Micros {
   median(@busy_times.map(time => time))
 }
 
-pub fn Baseline.usual_for(self, subject: Frame, threshold: Threshold) -> Usual {
+// The own time, in one ordinary frame, of each piece of a subject's work, or none if it didn't run.
+pub type Sample = List<Micros?>
+
+pub spec fn are_samples(samples: [Sample], subject: Frame, ordinary: [Frame]) -> Bool {
+  samples.size == ordinary.size
+    and every row, sample in samples { is_sample(sample, subject, ordinary[row]) }
+}
+
+spec fn is_sample(times: [Micros?], subject: Frame, other: Frame) -> Bool {
+  times.size == subject.work.size
+    and every at, own in times { is_time_of(subject.path_to(at), other, own) }
+}
+
+spec fn is_time_of(path: [Text], other: Frame, own: Micros?) -> Bool {
+  (own is not none) == other.has_run(path) and (own else 0) == other.own_time_of(path)
+}
+
+// A frame, the subject, set beside each of the ordinary frames of its area.
+pub data Comparison { usual: Usual, samples: List<Sample> }
+
+pub fn Baseline.compare(self, subject: Frame, threshold: Threshold) -> Comparison {
   require not @frames.is_empty()
   proved require subject.heading.area == @area
 
-  claim result.is_drawn_from(@frames.items(), subject, threshold, @waits)
+  claim result.usual.is_drawn_from(@frames.items(), subject, threshold, @waits)
+  claim are_samples(result.samples, subject, ordinary_frames(@frames.items(), threshold))
 
   // What's usual never rests on a few odd frames.
-  claim result.frame_count * 2 >= @frames.size
+  claim result.usual.frame_count * 2 >= @frames.size
 
   // The median frame is no stutter, so at least one frame is ordinary.
   duration = @usual_duration()
-  var samples = List<List<Micros>>()
+  proof most_frames_are_ordinary(@frames.items(), threshold)
+  var samples = List<Sample>()
   for done, each in @frames {
     spec ordinary =
       @frames.items()[..done].filter(other => not threshold.is_passed(other.duration, duration))
 
-    invariant samples.size == ordinary.size
-    invariant every row, sample in samples { are_own_times(sample, subject, ordinary[row]) }
+    invariant are_samples(samples, subject, ordinary)
 
     if not threshold.is_stutter(each.duration, duration) { samples.push(own_times(subject, each)) }
   }
 
   spec ordinary = ordinary_frames(@frames.items(), threshold)
-  proof most_frames_are_ordinary(@frames.items(), threshold)
-  prove samples.size == ordinary.size
-  prove every row, sample in samples { are_own_times(sample, subject, ordinary[row]) }
+  prove are_samples(samples, subject, ordinary)
   prove every at in 0..subject.work.size {
-    samples.map(sample => sample[at]) == ordinary.map(each => each.own_time_of(subject.path_to(at)))
+    samples.map(sample => sample[at] else 0)
+      == ordinary.map(each => each.own_time_of(subject.path_to(at)))
   }
 
-  own = List.filled_by(subject.work.size, at => median(samples.map(sample => sample[at])))
+  // Work costs nothing in a frame where it didn't run.
+  own = List.filled_by(subject.work.size, at => median(samples.map(sample => sample[at] else 0)))
 
   // With no waits named, every frame is busy throughout, so there's no need for a second sort.
   busy = if @waits.is_empty() { duration } else { @usual_busy() }
-  Usual { duration, busy, own, frame_count: samples.size }
+  Comparison { usual: Usual { duration, busy, own, frame_count: samples.size }, samples }
 }
 
-spec fn are_own_times(times: [Micros], subject: Frame, other: Frame) -> Bool {
-  times.size == subject.work.size
-    and every at, own in times { own == other.own_time_of(subject.path_to(at)) }
-}
-
-// Returns the own time, in `other`, of each piece of work in `subject`. Work is matched by its
-// whole path, and costs nothing in a frame where it didn't run.
-fn own_times(subject: Frame, other: Frame) -> List<Micros> {
-  claim are_own_times(result, subject, other)
+// Work is matched by its whole path.
+fn own_times(subject: Frame, other: Frame) -> Sample {
+  claim is_sample(result, subject, other)
 
   var matches = List<Size?>()
   for done, work in subject.work {
@@ -221,48 +236,14 @@ fn own_times(subject: Frame, other: Frame) -> List<Micros> {
     own_time_is_found(subject.path_to(at), other, found)
   }
 
-  matches.map(found => if found is some(at) { other.work[at].own } else { 0 })
+  matches.map(found => found.map(at => other.work[at].own))
 }
 
 pub spec fn runs_in(frames: [Frame], path: [Text]) -> [Micros] {
   frames.filter(each => each.has_run(path)).map(each => each.own_time_of(path))
 }
 
-// Returns the own time of the work that has this path, in each ordinary frame where it ran.
-pub fn Baseline.ordinary_runs(
-  self,
-  path: [Text],
-  threshold: Threshold,
-  usual: Micros,
-) -> List<Micros> {
-  proved require usual == median_duration(@frames.items())
-
-  claim result == runs_in(ordinary_frames(@frames.items(), threshold), path)
-
-  var runs = List<Micros>()
-  for done, each in @frames {
-    spec ordinary =
-      @frames.items()[..done].filter(other => not threshold.is_passed(other.duration, usual))
-
-    invariant runs == runs_in(ordinary, path)
-
-    proof own_time_is_found(path, each, position_of(path, each))
-    if not threshold.is_stutter(each.duration, usual) and position_of(path, each) is some(at) {
-      runs.push(each.work[at].own)
-    }
-  }
-
-  runs
-}
-
-fn position_of(path: [Text], other: Frame) -> Size? {
-  claim is_position_of(path, other, result)
-
-  var found: Size? = root
-  for done, name in path {
-    proof child_is_found(path[..done], other, found, name)
-    if found is some(at) { found = other.work[at].children.get(name) }
-  }
-
-  found
+// Returns the own time of one piece of the subject's work, in each ordinary frame where it ran.
+pub fn Comparison.ordinary_runs(self, at: Size) -> List<Micros> {
+  @samples.filter_map(sample => sample[at])
 }

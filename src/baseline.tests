@@ -15,14 +15,14 @@ test "work is matched by its path, in whatever order it ran" {
   var baseline = Baseline.new("camp")
   baseline.add_many(3, [("Update/Sort", 1), ("Render/Sort", 5)])
   subject = frame_of([("Render/Sort", 9), ("Update/Sort", 9), ("Save/Sort", 9)])
-  expect baseline.usual_for(subject, Threshold {})
+  expect baseline.compare(subject, Threshold {}).usual
     == Usual { duration: 6000, busy: 6000, own: [0, 0, 5000, 0, 1000, 0, 0], frame_count: 3 }
 }
 
 test "stutters aren't among the ordinary frames" {
   var baseline = Baseline.new("camp")
   for ms in [10, 90, 11, 90, 12] { baseline.add(frame_of([("AI", ms)])) }
-  usual = baseline.usual_for(frame_of([("AI", 90)]), Threshold {})
+  usual = baseline.compare(frame_of([("AI", 90)]), Threshold {}).usual
   expect usual.own == [0, 11_000] and usual.frame_count == 3
 }
 
@@ -30,7 +30,7 @@ test "work that most frames skip usually costs nothing" {
   var baseline = Baseline.new("camp")
   baseline.add_many(3, [("AI", 10)])
   baseline.add_many(2, [("AI", 10), ("Save", 2)])
-  expect baseline.usual_for(frame_of([("Save", 30)]), Threshold {}).own == [0, 0]
+  expect baseline.compare(frame_of([("Save", 30)]), Threshold {}).usual.own == [0, 0]
 }
 
 test "a lasting slowdown becomes usual once it fills over half of the window" {

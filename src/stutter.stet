@@ -57,12 +57,14 @@ pub fn Stutter.new(take slow: Frame, known: Baseline, threshold: Threshold) -> S
   claim result.usual.is_drawn_from(known.frames.items(), old slow, threshold, known.waits)
   claim result.has_due_remark(ordinary_frames(known.frames.items(), threshold))
 
-  usual = known.usual_for(slow, threshold)
+  compared = known.compare(slow, threshold)
+  usual = compared.usual
   waits = known.waits
   are_waits_excused = should_excuse(waits, slow, usual)
   blamed = blame(slow, usual, waits, are_waits_excused)
-  runs = known.ordinary_runs(slow.path(blamed), threshold, usual.duration)
-  occasional = as_occasional(runs, usual.frame_count)
+  spec ordinary = ordinary_frames(known.frames.items(), threshold)
+  proof baseline.samples_hold_the_runs(compared.samples, slow, ordinary, blamed)
+  occasional = as_occasional(compared.ordinary_runs(blamed), usual.frame_count)
   Stutter { frame: slow, usual, waits, are_waits_excused, blamed, occasional }
 }
 

@@ -1,4 +1,5 @@
-// Why following children by name, as `own_times` does, finds the work that has the same path.
+// Why following children by name, as `own_times` does, finds the work that has the same path,
+// and why its samples also give that work's runs.
 part of baseline
 
 // Whether `found` is the work in `other` that has this path, or is none because no work does.
@@ -50,4 +51,15 @@ proof fn most_frames_are_ordinary(frames: [Frame], threshold: Threshold) {
   prove frames.count(each => each.duration <= usual) * 2 >= frames.size
   prove frames.count(each => not threshold.is_passed(each.duration, usual))
     >= frames.count(each => each.duration <= usual)
+}
+
+pub proof fn samples_hold_the_runs(samples: [Sample], subject: Frame, ordinary: [Frame], at: Size) {
+  require are_samples(samples, subject, ordinary) and at < subject.work.size
+  decreases samples.size
+
+  claim samples.filter_map(sample => sample[at]) == runs_in(ordinary, subject.path_to(at))
+
+  if not samples.is_empty() {
+    samples_hold_the_runs(samples[..samples.size - 1], subject, ordinary[..samples.size - 1], at)
+  }
 }
