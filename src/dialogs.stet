@@ -4,6 +4,7 @@ import extra/tui { Style }
 import ./app { App }
 import ./areas { frames_to_learn }
 import ./assembler { Broken }
+import ./fit
 import ./monitor { Monitor }
 import ./unjudged { UnjudgedArea }
 import ./wording
@@ -102,12 +103,8 @@ fn unjudged_list(areas: [UnjudgedArea], columns: Size, rows: Size) {
   }
 }
 
-// A name that's too long is cut short to leave room for the numbers.
 fn unjudged_row(area: UnjudgedArea, columns: Size) {
   longest = "frame {area.longest_number} at {wording.span(area.longest * 1us)}"
   numbers = ": {area.frame_count.with_noun("frame", "frames")}, the longest is {longest}"
-  ui.row(() => {
-    ui.label(area.name, width: :at_most(max(columns - tui.display_width(numbers), 0)))
-    ui.label(numbers)
-  })
+  ui.label(fit.between("", area.name, numbers, columns, :right_edge))
 }

@@ -1,7 +1,21 @@
-// Names that are too long for the screen.
 import ./samples { on_time, only_render }
 import ./screen { Screen }
-import ./wording
+
+test between {
+  "", "Load", " ◀", 9, :right_edge     => "Load ◀"
+  "", "Load", " ◀", 5, :right_edge     => "Lo… ◀"
+  "", "Load", " ◀", 2, :right_edge     => " ◀"
+  "", "Load", " ◀", 2, :ellipsis       => "… ◀"
+  "", "読み込み", " ◀", 6, :right_edge => "読…  ◀"
+  "", "読み込み", " ◀", 6, :ellipsis   => "読… ◀"
+}
+
+test "a long path keeps its innermost names" {
+  names: List<Text> = ["Update", "World", "Camp", "Fire"]
+  expect path(names, 28) == "Update > World > Camp > Fire"
+  expect path(names, 15) == "… > Camp > Fire"
+  expect path(names, 0) == "… > Fire"
+}
 
 test "only names are ever cut short" (digits: u8, name_size: u8, depth: u8, spare_columns: u8) {
   var screen = Screen.new(80 + Int(spare_columns) % 60)
@@ -31,6 +45,12 @@ test "the mark of blame stays when there's no room for any of the name" {
   var screen = Screen.new(47)
   screen.stutter("Load", 30)
   expect screen.press("").contains("│ ◀ 1 30.0 30.0")
+}
+
+test "the color of blame ends at its mark" {
+  var screen = Screen.new()
+  screen.stutter("Load", 30)
+  expect screen.render().runs().any(row => row.any(run => run.text == "  Load ◀"))
 }
 
 test "a long name doesn't push out the mark of a wait" {

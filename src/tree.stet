@@ -45,13 +45,17 @@ pub fn rows(found: Stutter) -> List<Row> {
 pub fn cell(found: Stutter, row: Row, column: Column) -> Text {
   work = found.frame.work[row.position]
   match column {
-    :work => indent(row.depth) + work.name + marks(found, row)
+    :work => indented_name(found, row) + marks(found, row)
     :calls => "{work.calls}"
     :total => wording.ms(row.total)
     :own => wording.ms(work.own)
     :usual => wording.ms(found.usual.own[row.position])
     :change => wording.change(found.growth(row.position))
   }
+}
+
+pub fn indented_name(found: Stutter, row: Row) -> Text {
+  indent(row.depth) + found.frame.work[row.position].name
 }
 
 // What follows the name in this row.

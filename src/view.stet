@@ -5,6 +5,7 @@ import ./app { App, Choice, Notice }
 import ./cause { CauseId }
 import ./dialogs
 import ./event { Micros }
+import ./fit
 import ./graph
 import ./report
 import ./sight { Sight }
@@ -87,7 +88,7 @@ fn header(state: App) {
 fn name_warning(names: [Text], columns: Size) -> Text {
   intro = "No work named \""
   var listed = "{intro}{names[0]}\""
-  var line = fit_between(intro, names[0], "\"{and_more(names.size - 1)}", columns)
+  var line = fit.between(intro, names[0], "\"{and_more(names.size - 1)}", columns)
   for at in 1..names.size {
     listed.add(", \"{names[at]}\"")
     if tui.display_width(listed) > columns { break }
@@ -177,12 +178,7 @@ fn graph_title(state: App, usual: Micros?, columns: Int) -> Text {
   if watcher.waits.is_empty() { return intro + area + times + settings }
 
   busy = if watcher.usual_busy() is some(time) { " ({wording.ms(time)} busy)" } else { "" }
-  fit_between(intro, area, times + busy + settings, columns)
-}
-
-// Joins the three, with the name cut short if that leaves more room for the rest.
-fn fit_between(before: Str, name: Str, after: Str, columns: Int) -> Text {
-  before + tui.truncate(name, max(columns - tui.display_width(before + after), 1)) + after
+  fit.between(intro, area, times + busy + settings, columns)
 }
 
 fn stutter_browser(edit state: App) {
@@ -264,24 +260,14 @@ fn cause_cell(state: App, id: CauseId, column: Size) {
 
 fn path_cell(names: [Text], mark: Str) {
   ui.with_size(height: :fixed(1), (columns, _) => {
-    path = fit_path(names, max(columns - tui.display_width(mark), 0))
-    ui.label(fit_between("", path, mark, columns))
+    path = fit.path(names, max(columns - tui.display_width(mark), 0))
+    ui.label(fit.between("", path, mark, columns))
   })
 }
 
 // The padding keeps a column still until its numbers need more room.
 fn number_cell(number: Str, min_width: Size, style: Style = Style {}) {
   ui.label(number.pad_start(min_width), style: style, align: :right)
-}
-
-// A path that's too long loses its outer names, since the innermost is the one that's blamed.
-fn fit_path(names: [Text], columns: Size) -> Text {
-  whole = wording.path(names)
-  if names.size <= 1 or tui.display_width(whole) <= columns { return whole }
-
-  var kept = 1
-  while tui.display_width("… > {wording.path(names.last_items(kept + 1))}") <= columns { kept += 1 }
-  "… > {wording.path(names.last_items(kept))}"
 }
 
 fn example_panel(edit state: App, shown: Choice) {
@@ -310,25 +296,17 @@ fn work_tree(edit state: App, shown: Choice) {
 }
 
 fn tree_cell(found: Stutter, row: tree.Row, column: tree.Column) {
-  text = tree.cell(found, row, column)
-  is_blamed = row.position == found.blamed
-  style = if is_blamed { alarm } else { Style {} }
+  style = if row.position == found.blamed { alarm } else { Style {} }
   match column {
-    :work => {
-      marks = tree.marks(found, row)
-      marked_name(text.trim_suffix(marks), marks, style)
-    }
-    else => number_cell(text, 7, style)
+    :work => work_cell(tree.indented_name(found, row), tree.marks(found, row), style)
+    else => number_cell(tree.cell(found, row, column), 7, style)
   }
 }
 
-// A name that's too long is cut short to leave room for its marks.
-fn marked_name(name: Str, marks: Str, style: Style) {
+fn work_cell(name: Str, marks: Str, style: Style) {
   if marks.is_empty() { return ui.label(name, style: style) }
 
-  ui.with_size(height: :fixed(1), (columns, _) => ui.row(() => {
-    room = max(columns - tui.display_width(marks), 0)
-    ui.label(name, style: style, width: :at_most(room))
-    ui.label(marks, style: style)
-  }))
+  ui.with_size(height: :fixed(1), (columns, _) => {
+    ui.label(fit.between("", name, marks, columns, :right_edge), style: style, width: :fit)
+  })
 }

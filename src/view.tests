@@ -77,10 +77,3 @@ test "the top line's counts have thousands commas, and a cause's count has none"
   expect text.contains("12,000 frames 1,200 stutters")
   expect text.contains("A Paths 1200 36.0 ms 24.0 s every 180.0 ms")
 }
-
-test "a long path keeps its innermost names" {
-  names: List<Text> = ["Update", "World", "Camp", "Fire"]
-  expect fit_path(names, 28) == "Update > World > Camp > Fire"
-  expect fit_path(names, 15) == "… > Camp > Fire"
-  expect fit_path(names, 0) == "… > Fire"
-}
