@@ -24,14 +24,20 @@ const max_cause_rows = 8
 // The columns of a panel's top border that its title can't use.
 const title_margins = 4
 
-const cause_columns = [
-  ui.TableColumn { title: "", width: :fixed(1) },
-  ui.TableColumn { title: "Cause" },
-  ui.TableColumn { title: "Count", width: :fit, align: :right },
-  ui.TableColumn { title: "Worst", width: :fit, align: :right },
-  ui.TableColumn { title: "Lost", width: :fit, align: :right },
-  ui.TableColumn { title: "Beat", width: :fit, align: :right },
-]
+table CauseColumn | title: Str {
+  letter          | ""
+  path            | "Cause"
+  count           | "Count"
+  worst           | "Worst"
+  lost            | "Lost"
+  beat            | "Beat"
+}
+
+const cause_columns = CauseColumn.all.map(column => match column {
+  :letter => ui.TableColumn { title: column.title, width: :fixed(1) }
+  :path => ui.TableColumn { title: column.title }
+  else => ui.TableColumn { title: column.title, width: :fit, align: :right }
+})
 
 const tree_columns = tree.Column.all.map(column => match column {
   :work => ui.TableColumn { title: column.title }
@@ -239,22 +245,22 @@ fn cause_list(edit state: App, shown: Choice, max_rows: Size) {
       ranking.size,
       selected,
       height: :fixed(min(ranking.size, max_rows) + 1),
-      (row, column) => cause_cell(state, ranking[row], column),
+      (row, column) => cause_cell(state, ranking[row], CauseColumn.all[column]),
     )
     if chosen != selected { state.choose_cause(ranking[chosen]) }
   })
 }
 
-fn cause_cell(state: App, id: CauseId, column: Size) {
+fn cause_cell(state: App, id: CauseId, column: CauseColumn) {
   shown = state.monitor.causes[id]
   worst = shown.worst.examples[0]
   match column {
-    0 => ui.label(graph.letter(id), style: graph.style(id))
-    1 => path_cell(shown.path, wording.wait_mark(worst, worst.blamed))
-    2 => number_cell("{shown.count}", 5)
-    3 => number_cell(wording.span(worst.frame.duration * 1us), 9)
-    4 => number_cell(wording.span(shown.lost), 9)
-    else => number_cell(wording.beat(shown) else "-", 14)
+    :letter => ui.label(graph.letter(id), style: graph.style(id))
+    :path => path_cell(shown.path, wording.wait_mark(worst, worst.blamed))
+    :count => number_cell("{shown.count}", 5)
+    :worst => number_cell(wording.span(worst.frame.duration * 1us), 9)
+    :lost => number_cell(wording.span(shown.lost), 9)
+    :beat => number_cell(wording.beat(shown) else "-", 14)
   }
 }
 
