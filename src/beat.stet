@@ -134,8 +134,6 @@ pub fn Rhythm.beat(self) -> Micros? {
     is_on_beat(gap, period) == keeps_beat(latest, at + 1, period)
   }
 
-  prove gaps.map(gap => is_on_beat(gap, period)) == later.map(at => keeps_beat(latest, at, period))
-  prove on_beat == gaps.map(gap => is_on_beat(gap, period)).count(is_kept => is_kept)
   prove on_beat == later.count(at => keeps_beat(latest, at, period))
   if on_beat >= min_gaps_on_beat and on_beat * 4 >= gaps.size * 3 { period } else { none }
 }
