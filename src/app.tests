@@ -1,5 +1,8 @@
+import system { FakeDisk, FakeLog }
 import extra/term_ui as ui
 import ./screen { Screen, down, end, escape, left, right, up }
+
+with Fs, Disk, FileInfo, FileControl = FakeDisk.new(), Log = FakeLog.new()
 
 test "the arrows move among causes and their examples" {
   var screen = Screen.new()
