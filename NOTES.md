@@ -47,7 +47,6 @@ None.
 ### The screen and reports
 - Counts that don't fit on the top line, and the log's status, go on a line below it.
 - A name that's too long is cut short before its "(wait)" is. With waits named, so is the area in the graph's title, to leave room for the rest.
-- The Count and Calls columns have no thousands commas.
 - The graph remembers 65,536 frames. A bar over about six times the usual frame time is cut off with ▲. The zoom keys and `w` do nothing while the graph is hidden.
 - A cause covers all areas. Causes are listed by the time that they lost, and lettered as they're found: A to Z, a to z, and then `*`.
 - In the tree, the branch that holds the blamed work comes first, even if an excused wait grew more.

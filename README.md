@@ -101,7 +101,7 @@ A frame is *broken* if it has an unmatched start or end, an unreadable line or a
 You can empty or replace the log during a playtest, and the new frames are added to the old ones. Zero bytes at the start of a line are skipped, so the game may keep its place in the file. If a replacement begins with everything that was read, as when rsync brings a longer copy, the monitor reads on from where it was.
 
 ## Reading the screen
-Each bar of the graph is the longest of its frames. Below it, a letter is a stutter's cause and × is a broken frame. In the list of causes, *Lost* adds up how much longer than usual a cause's stutters took. Each cause keeps its ten worst stutters as examples.
+Each bar of the graph is the longest of its frames. Below it, a letter is a stutter's cause and × is a broken frame. In the list of causes, *Lost* adds up how much longer than usual a cause's stutters took. Each cause keeps its ten worst stutters as examples. The Count and Calls columns have no thousands commas.
 
 | Key | What it does |
 |-|-|
